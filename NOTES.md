@@ -1,0 +1,21 @@
+# Notes
+
+## Open questions about the spec
+- **What is an "odds ratio"?** The words are used for two things, so the package has both: the coin
+  whose odds are one coin's odds divided by another's, and the "two-coin" ratio cp / (cp + q).
+- **Which coefficients are "suitable"?** Bernstein coefficients from 0 to 1, and the ordinary
+  coefficients of any polynomial that can be written that way. One such as 4p(1 - p) never leaves 0
+  to 1, but is refused too: it reaches 1 at p = 1/2, and no method can make such a coin.
+- **May a mixture's weights add up to less than 1?** No. The missing share could be taken as tails,
+  but then a mistyped weight would silently change the odds.
+- **Does "resumable" mean across processes?** It's taken to mean within one. A run is a value in
+  memory, with no format of its own.
+
+## Rules that must always hold
+1. My coin lands heads with exactly the chance that I described, whatever my sources' chances are.
+2. Only whole numbers decide an outcome. Nothing is rounded or estimated.
+3. A run never draws more than my budget allows.
+4. Running out of budget never decides an outcome. I can resume the run, and it ends as it would
+   have with no pause.
+5. The cost that I'm told is exactly what I supplied, source by source.
+6. Coefficients that would imply a chance outside 0 to 1 are refused, and suitable ones aren't.
