@@ -1,0 +1,56 @@
+// A known chance, and how fair bits settle it.
+
+import big { Integer, Nat }
+import ./fraction { Fraction }
+
+// The chance of heads is `heads` out of `total`.
+pub type Chance { pub readonly heads: Nat, pub readonly total: Nat }
+  claim @total.value() > 0 and @heads.value() <= @total.value()
+
+// Returns none for a fraction outside 0 to 1.
+pub fn Chance.of(value: Fraction) -> Chance? {
+  claim (result is not none) == value.is_chance()
+  claim if result is some(chance) { value.is_ratio(chance.heads.value(), chance.total.value()) }
+
+  if value.numerator.compare(Integer.from_int(0)) < 0 { return none }
+  if value.numerator.compare(value.denominator) > 0 { return none }
+  Chance { heads: value.numerator.magnitude, total: value.denominator.magnitude }
+}
+
+// Returns true if the chance is 1, false if it's 0, and none if it's in between.
+pub fn Chance.certain_side(self) -> Bool? {
+  claim (result == true) == (@heads.value() == @total.value())
+  claim (result == false) == (@heads.value() == 0)
+
+  if @heads.is_zero() { false } else if @heads.compare(@total) == 0 { true } else { none }
+}
+
+// Returns the chance of heads that's left once one more fair bit is known.
+//
+// The bits are the binary digits of a number that's uniform from 0 to 1, and the coin lands heads
+// if that number is below the chance. Each bit picks one half of the range, and the result is the
+// part of that half that's below the chance.
+pub fn Chance.after_bit(self, bit: Bool) -> Chance {
+  doubled = @heads.add(@heads)
+  heads = match doubled.checked_sub(@total) {
+    some(excess) => if bit { excess } else { @total }
+    none => if bit { Nat.zero() } else { doubled }
+  }
+
+  Chance { heads, total: @total }
+}
+
+// The two values of a bit leave chances whose average is exactly the chance before it.
+pub proof fn a_fair_bit_keeps_the_chance(chance: Chance) {
+  spec low = chance.after_bit(false)
+  spec high = chance.after_bit(true)
+
+  claim low.total.value() == chance.total.value() and high.total.value() == chance.total.value()
+  claim low.heads.value() + high.heads.value() == 2 * chance.heads.value()
+}
+
+// So a known chance takes at most two bits on average, however long its numbers are.
+pub proof fn half_of_all_bits_decide(chance: Chance) {
+  claim chance.after_bit(false).certain_side() == true
+    or chance.after_bit(true).certain_side() == false
+}

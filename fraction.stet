@@ -1,0 +1,60 @@
+// Exact fractions of any size, which are what every coefficient is given as.
+
+import big { Integer }
+
+// A fraction is kept in lowest terms, so `==` compares values.
+pub type Fraction { pub readonly numerator: Integer, pub readonly denominator: Integer }
+  claim @denominator.value() > 0
+
+pub Fraction is Equal
+
+pub Fraction is Shown {
+  fn text(self) -> Text {
+    if @denominator.to_int() == 1 { "{@numerator}" } else { "{@numerator}/{@denominator}" }
+  }
+}
+
+pub data ZeroDenominator {}
+
+pub ZeroDenominator is Shown {
+  fn text(self) -> Text { "a fraction's denominator can't be 0" }
+}
+
+// Returns the fraction of two whole numbers of any size.
+pub fn Fraction.of(numerator: Integer, denominator: Integer) -> Fraction fails ZeroDenominator {
+  claim fails == (denominator.value() == 0)
+  claim if succeeds { result.is_ratio(numerator.value(), denominator.value()) }
+
+  if denominator.is_zero() { fail ZeroDenominator {} }
+  if denominator.negative {
+    reduced(numerator.neg(), denominator.neg())
+  } else {
+    reduced(numerator, denominator)
+  }
+}
+
+internal fn reduced(numerator: Integer, denominator: Integer) -> Fraction {
+  proved require denominator.value() > 0
+  claim result.is_ratio(numerator.value(), denominator.value())
+
+  common = numerator.magnitude.gcd(denominator.magnitude).to_integer()
+  Fraction {
+    numerator: divide_exactly(numerator, common),
+    denominator: divide_exactly(denominator, common),
+  }
+}
+
+// Divides a number by one of its factors.
+internal fn divide_exactly(multiple: Integer, factor: Integer) -> Integer {
+  claim factor.value() != 0 and result.value() * factor.value() == multiple.value()
+
+  division = multiple.div_rem_floor(factor) else panic("a factor isn't 0")
+  if not division.remainder.is_zero() { panic("a factor leaves no remainder") }
+  division.quotient
+}
+
+pub spec fn Fraction.is_ratio(self, numerator: Int, denominator: Int) -> Bool {
+  @numerator.value() * denominator == numerator * @denominator.value()
+}
+
+pub spec fn Fraction.is_chance(self) -> Bool { 0 <= @numerator.value() <= @denominator.value() }
