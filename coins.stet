@@ -1,14 +1,40 @@
 // A Bernoulli factory: it combines coins whose odds are unknown into coins with exactly related
 // odds, without ever estimating them.
+//
+// Throughout, a coin's chance is its chance of heads, and `true` stands for heads.
 
 pub module
 
 import big { Integer }
-import ./chance
+import ./chance { Chance }
 import ./fraction as fractions
+import ./machine { Machine }
+import ./plan as plans { Plan }
+import ./run as runs
 
 pub type Fraction = fractions.Fraction
 pub type ZeroDenominator = fractions.ZeroDenominator
+pub type Request = machine.Request
+pub type Run = runs.Run
+pub type Status = runs.Status
+pub type Outcome = runs.Outcome
+pub type Cost = runs.Cost
+pub type NotRequested = runs.NotRequested
+
+// A description of a coin. It never changes, and is cheap to copy. If it's used twice in a larger
+// coin, each use is a separate, independent toss.
+pub type Coin { plan: Plan }
+
+// Why a description isn't a coin.
+pub type Refusal = not_a_chance(Fraction)
+
+pub Refusal is Shown {
+  fn text(self) -> Text {
+    match self {
+      :not_a_chance(value) => "{value} isn't a chance, since it's outside 0 to 1"
+    }
+  }
+}
 
 // Returns a fraction such as 2/3, or with one argument a whole number.
 pub fn fraction(numerator: Int, denominator: Int = 1) -> Fraction fails ZeroDenominator {
@@ -16,4 +42,21 @@ pub fn fraction(numerator: Int, denominator: Int = 1) -> Fraction fails ZeroDeno
   claim if succeeds { result.is_ratio(numerator, denominator) }
 
   Fraction.of(Integer.from_int(numerator), Integer.from_int(denominator))
+}
+
+// Returns a coin whose chance is unknown. A run asks for its flips by this name.
+pub fn source(name: Str) -> Coin { Coin { plan: plans.source(name) } }
+
+// Returns a coin with a known chance, which is made from fair bits.
+pub fn constant(value: Fraction) -> Coin fails Refusal {
+  claim fails == not value.is_chance()
+
+  Coin { plan: plans.known(to_chance(value)) }
+}
+
+// Begins one toss of this coin.
+pub fn Coin.start(self) -> Run { runs.start(Machine.new(@plan)) }
+
+fn to_chance(value: Fraction) -> Chance fails Refusal {
+  Chance.of(value) else fail :not_a_chance(value)
 }
