@@ -5,7 +5,7 @@
 
 pub module
 
-import big { Integer }
+import big { Integer, Nat }
 import ./chance { Chance }
 import ./fraction as fractions
 import ./machine { Machine }
@@ -26,12 +26,13 @@ pub type NotRequested = runs.NotRequested
 pub type Coin { plan: Plan }
 
 // Why a description isn't a coin.
-pub type Refusal = not_a_chance(Fraction)
+pub type Refusal = not_a_chance(Fraction) | negative_exponent(Int)
 
 pub Refusal is Shown {
   fn text(self) -> Text {
     match self {
       :not_a_chance(value) => "{value} isn't a chance, since it's outside 0 to 1"
+      :negative_exponent(exponent) => "a chance to the power {exponent} would be above 1"
     }
   }
 }
@@ -52,6 +53,33 @@ pub fn constant(value: Fraction) -> Coin fails Refusal {
   claim fails == not value.is_chance()
 
   Coin { plan: plans.known(to_chance(value)) }
+}
+
+// 1 - p, where p is this coin's chance.
+pub fn Coin.complement(self) -> Coin { Coin { plan: plans.complement(@plan) } }
+
+// pq. The other coin is only tossed if this one lands heads.
+pub fn Coin.times(self, other: Coin) -> Coin { Coin { plan: plans.both(@plan, other.plan) } }
+
+// The product of the coins' chances, or 1 if there are none. They're tossed in order, until one
+// lands tails.
+pub fn product(factors: [Coin]) -> Coin {
+  var plan = plans.certain(true)
+  for factor in reverse factors { plan = plans.both(factor.plan, plan) }
+  Coin { plan }
+}
+
+// p to this power. It stops at the first tails.
+pub fn Coin.power(self, exponent: Int) -> Coin fails Refusal {
+  claim fails == (exponent < 0)
+
+  count = u64.of(exponent) else fail :negative_exponent(exponent)
+  Coin { plan: plans.power(@plan, Nat.from_u64(count)) }
+}
+
+// pa + (1 - p)b: a mixture of two coins, whose weight p is this coin's chance.
+pub fn Coin.choose(self, if_heads: Coin, if_tails: Coin) -> Coin {
+  Coin { plan: plans.branch(@plan, if_heads.plan, if_tails.plan) }
 }
 
 // Begins one toss of this coin.

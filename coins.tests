@@ -1,4 +1,58 @@
+import ./bounds { has_chance }
+
+// For has_chance, these two land heads 3 and 8 times in 10.
+fn p() -> Coin { source("p") }
+fn q() -> Coin { source("q") }
+
+// Returns the outcome of a run that needs exactly these draws.
+fn outcome_of(coin: Coin, draws: [Bool]) -> Outcome {
+  var run = coin.start()
+  for draw in draws {
+    :needs(request) = run.status() else panic("it landed early")
+    run.answer(request, draw)
+  }
+
+  :landed(outcome) = run.status() else panic("it needs more draws")
+  outcome
+}
+
+expect has_chance(constant(fraction(5, 7)), fraction(5, 7))
+expect not has_chance(constant(fraction(1, 3)), fraction(333_333_333_333_333_333, 10.pow(18)))
+
 test "a constant outside 0 to 1 is refused" {
   value = fraction(each(-1, 1001), 1000)
   expect constant(value) fails :not_a_chance(refused) and refused == value
+}
+
+test "complements and products have exactly their chances" {
+  expect has_chance(p().complement(), fraction(7, 10))
+  expect has_chance(p().times(q()), fraction(24, 100))
+  expect has_chance(p().times(p()), fraction(9, 100))
+  expect has_chance(product([p(), q().complement(), constant(fraction(1, 3))]), fraction(2, 100))
+  expect has_chance(product([]), fraction(1))
+  expect has_chance(p().choose(q(), p()), fraction(45, 100))
+}
+
+test "a power has exactly its chance" {
+  exponent = each(0..=13)
+  expect has_chance(q().power(exponent), fraction(8.pow(exponent), 10.pow(exponent)))
+}
+
+expect p().power(-1) fails :negative_exponent(-1)
+
+test "a product stops at its first tails, and each source's flips are counted apart" {
+  outcome = outcome_of(product([p(), q(), p(), q(), q()]), [true, true, false])
+  expect not outcome.is_heads
+  expect outcome.cost == Cost { flips: Map.of_pairs([("p", 2), ("q", 1)]) }
+}
+
+test "a huge power is cheap to build and to run" {
+  expect not outcome_of(p().power(Int.max_value()), [true, true, false]).is_heads
+  expect outcome_of(constant(fraction(1)).power(Int.max_value()), []).is_heads
+}
+
+test "a coin can be nested deeper than the native stack" {
+  var coin = p()
+  for _ in 0..200_001 { coin = coin.complement() }
+  expect not outcome_of(coin, [true]).is_heads
 }

@@ -1,4 +1,5 @@
-// Carries out a plan, one draw at a time.
+// Carries out a plan, one draw at a time. It keeps its own stack, so that it can stop at any draw
+// and a plan can be nested to any depth.
 
 import ./chance { Chance }
 import ./plan { Plan }
@@ -9,26 +10,62 @@ pub type Request = flip(Text) | fair_bit
 // What the machine is waiting for, or how it ended.
 pub type Position = flipping(Text) | comparing(Chance) | landed(Bool)
 
-pub type Machine { pub readonly position: Position }
+// A step that has tossed one of its parts, and is waiting to hear how that landed.
+type Frame = branching(Plan, Plan)
+
+// What the machine does next between draws: toss a plan, or tell the top frame how its part landed.
+type Move = toss(Plan) | report(Bool)
+
+pub type Machine { pub readonly position: Position, frames: List<Frame> }
 
 pub fn Machine.new(plan: Plan) -> Machine {
-  position: Position = match plan.value {
-    :certain(side) => :landed(side)
-    :source(name) => :flipping(name)
-    :known(chance) => :comparing(chance)
-  }
-
-  Machine { position }
+  var frames = List<Frame>()
+  position = advance(edit frames, :toss(plan))
+  Machine { position, frames }
 }
 
 // Takes the draw that the machine is waiting for, and goes on until it needs another or lands.
 pub fn Machine.feed(edit self, draw: Bool) {
   @position = match @position {
-    :flipping(_) => :landed(draw)
+    :flipping(_) => advance(edit @frames, :report(draw))
     :comparing(chance) => {
       left = chance.after_bit(draw)
-      if left.certain_side() is some(side) { :landed(side) } else { :comparing(left) }
+      match left.certain_side() {
+        some(side) => advance(edit @frames, :report(side))
+        none => :comparing(left)
+      }
     }
     :landed(_) => panic("a machine that has landed is never fed")
   }
+}
+
+fn advance(edit frames: List<Frame>, take first: Move) -> Position {
+  var move = first
+  loop {
+    move = match take move {
+      :toss(plan) => match plan.value {
+        :certain(side) => :report(side)
+        :source(name) => return :flipping(name)
+        :known(chance) => return :comparing(chance)
+        :branch(selector, if_heads, if_tails) =>
+          call(edit frames, selector, :branching(if_heads, if_tails))
+      }
+      :report(side) => {
+        frame = frames.pop() else return :landed(side)
+        continue_frame(frame, side)
+      }
+    }
+  }
+}
+
+fn continue_frame(take frame: Frame, is_heads: Bool) -> Move {
+  match take frame {
+    :branching(if_heads, if_tails) => :toss(if is_heads { if_heads } else { if_tails })
+  }
+}
+
+// Tosses a part, and leaves a frame to wait for it.
+fn call(edit frames: List<Frame>, part: Plan, take frame: Frame) -> Move {
+  frames.push(frame)
+  :toss(part)
 }

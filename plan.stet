@@ -3,12 +3,13 @@
 // Plans are only made by the functions here, which replace any that needs no randomness with
 // `certain`. So every other plan draws at least once, and a budget of draws can always stop a run.
 
+import big { Nat }
 import ./chance { Chance }
 
 // A plan's parts are shared, and not copied.
 pub type Plan = Frozen<Step>
 
-pub type Step = certain(Bool) | source(Text) | known(Chance)
+pub type Step = certain(Bool) | source(Text) | known(Chance) | branch(Plan, Plan, Plan)
 
 pub fn certain(is_heads: Bool) -> Plan { Frozen.of(Step.certain(is_heads)) }
 
@@ -16,4 +17,34 @@ pub fn source(name: Str) -> Plan { Frozen.of(Step.source(name)) }
 
 pub fn known(chance: Chance) -> Plan {
   if chance.certain_side() is some(side) { certain(side) } else { Frozen.of(Step.known(chance)) }
+}
+
+// Tosses the selector, and then lands as one of the other two does.
+pub fn branch(selector: Plan, if_heads: Plan, if_tails: Plan) -> Plan {
+  if certain_side(selector) is some(side) {
+    return if side { if_heads } else { if_tails }
+  }
+
+  if certain_side(if_heads) is some(side) and certain_side(if_tails) == side { return if_heads }
+  Frozen.of(Step.branch(selector, if_heads, if_tails))
+}
+
+pub fn complement(plan: Plan) -> Plan { branch(plan, certain(false), certain(true)) }
+
+pub fn both(first: Plan, second: Plan) -> Plan { branch(first, second, certain(false)) }
+
+// Lands heads if `count` tosses in a row do. It's built by squaring, so a huge count is still
+// small.
+pub fn power(plan: Plan, count: Nat) -> Plan {
+  var result = certain(true)
+  for place in reverse 0..count.bit_length() {
+    result = both(result, result)
+    if count.has_bit(place) { result = both(plan, result) }
+  }
+
+  result
+}
+
+fn certain_side(plan: Plan) -> Bool? {
+  if plan.value is :certain(side) { side } else { none }
 }
