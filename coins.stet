@@ -19,6 +19,7 @@ pub type Run = runs.Run
 pub type Status = runs.Status
 pub type Outcome = runs.Outcome
 pub type Cost = runs.Cost
+pub type Budget = runs.Budget
 pub type NotRequested = runs.NotRequested
 
 // A description of a coin. It never changes, and is cheap to copy. If it's used twice in a larger
@@ -71,10 +72,7 @@ pub fn product(factors: [Coin]) -> Coin {
 
 // p to this power. It stops at the first tails.
 pub fn Coin.power(self, exponent: Int) -> Coin fails Refusal {
-  claim fails == (exponent < 0)
-
-  count = u64.of(exponent) else fail :negative_exponent(exponent)
-  Coin { plan: plans.power(@plan, Nat.from_u64(count)) }
+  Coin { plan: plans.power(@plan, to_count(exponent)) }
 }
 
 // pa + (1 - p)b: a mixture of two coins, whose weight p is this coin's chance.
@@ -85,6 +83,19 @@ pub fn Coin.choose(self, if_heads: Coin, if_tails: Coin) -> Coin {
 // Begins one toss of this coin.
 pub fn Coin.start(self) -> Run { runs.start(Machine.new(@plan)) }
 
+// Tosses this coin once, with no budget, and calls `draw` for each flip or fair bit that it needs.
+pub fn Coin.toss<E>(self, draw: fn(Request) -> Bool fails E) -> Outcome fails E {
+  var run = @start()
+  run.finish(draw)
+}
+
 fn to_chance(value: Fraction) -> Chance fails Refusal {
   Chance.of(value) else fail :not_a_chance(value)
+}
+
+fn to_count(exponent: Int) -> Nat fails Refusal {
+  claim fails == (exponent < 0)
+  claim if succeeds { result.value() == exponent }
+
+  Nat.from_u64(u64.of(exponent) else fail :negative_exponent(exponent))
 }

@@ -7,10 +7,34 @@ pub data Cost { flips: Map<Text, Int> = Map(), fair_bits: Int = 0 }
 
 pub fn Cost.flips_of(self, source: Str) -> Int { @flips.get(source) else 0 }
 
+pub fn Cost.total_flips(self) -> Int { @flips.values().sum() }
+
 fn Cost.count(edit self, request: Request) {
   match request {
     :flip(name) => @flips.get_or_insert(name, 0) += 1
     :fair_bit => @fair_bits += 1
+  }
+}
+
+// The draws that may still be made. Flips of all sources count together.
+pub data Budget { flips: Int, fair_bits: Int } where flips >= 0 and fair_bits >= 0
+
+// Whether there's enough left for this draw.
+pub fn Budget.covers(self, request: Request) -> Bool {
+  claim result == if request is :fair_bit { @fair_bits > 0 } else { @flips > 0 }
+
+  match request {
+    :flip(_) => @flips > 0
+    :fair_bit => @fair_bits > 0
+  }
+}
+
+fn Budget.spend(edit self, request: Request) {
+  proved require @covers(request)
+
+  match request {
+    :flip(_) => @flips -= 1
+    :fair_bit => @fair_bits -= 1
   }
 }
 
@@ -59,6 +83,51 @@ pub fn Run.answer(edit self, request: Request, draw: Bool) fails NotRequested {
   }
 
   if @status() != :needs(request) { fail NotRequested { request } }
+  @accept(request, draw)
+}
+
+// Calls `draw` for each request, and pays for it from the budget, until the run lands or needs a
+// draw that the budget doesn't cover. Then it returns the run's status.
+//
+// If `draw` fails, that draw isn't paid for, and the run still needs it.
+pub fn Run.resume<E>(edit self, edit budget: Budget, draw: fn(Request) -> Bool fails E) -> Status
+    fails E {
+  // The budget, which can't go below 0, loses exactly what the cost gains.
+  claim budget.flips + @cost.flips.values().sum()
+    == old budget.flips + (old @cost).flips.values().sum()
+  claim budget.fair_bits + @cost.fair_bits == old budget.fair_bits + old @cost.fair_bits
+
+  // The result is the run's own status, and it only pauses for want of budget.
+  claim if succeeds { identical(result, @status()) }
+  claim if succeeds and result is :needs(request) { not budget.covers(request) }
+
+  // A draw that the budget doesn't cover is never made up.
+  claim if (old self).status() is :needs(request) and not (old budget).covers(request) {
+    succeeds and identical(self, old self)
+  }
+
+  loop {
+    status = @status()
+    :needs(request) = status else return status
+    if not budget.covers(request) { return status }
+    @accept(request, draw(request))
+    budget.spend(request)
+  }
+}
+
+// Calls `draw` for each request until the run lands, however long that takes.
+pub fn Run.finish<E>(edit self, draw: fn(Request) -> Bool fails E) -> Outcome fails E {
+  loop {
+    match @status() {
+      :needs(request) => @accept(request, draw(request))
+      :landed(outcome) => return outcome
+    }
+  }
+}
+
+fn Run.accept(edit self, request: Request, draw: Bool) {
+  proved require @needs(request)
+
   @cost.count(request)
   @machine.feed(draw)
 }

@@ -1,4 +1,4 @@
-import ./coins { constant, fraction, source }
+import ./coins { Coin, constant, fraction, product, source }
 
 test "a source's coin lands as its one flip does" {
   is_heads = each(true, false)
@@ -30,4 +30,48 @@ test "a draw that wasn't asked for is refused, and isn't counted" {
   run.answer(:flip("rain"), true)
   expect run.answer(:flip("rain"), false) fails NotRequested { .. }
   expect run.status() is :landed(Outcome { is_heads: true, .. }) and run.cost.flips_of("rain") == 1
+}
+
+// It needs two flips, a fair bit and another flip, if the flips are heads and the bit is false.
+fn four_draws() -> Coin {
+  product([source("a"), source("b"), constant(fraction(1, 2)), source("a")])
+}
+
+fn toward_heads(request: Request) -> Bool { request is :flip(_) }
+
+test "an exhausted budget pauses the run at the draw that it can't pay for" {
+  var run = four_draws().start(), budget = Budget { flips: 0, fair_bits: 0 }
+  expect run.resume(edit budget, toward_heads) == :needs(:flip("a"))
+  expect run.cost == Cost {}
+
+  budget.flips = 2
+  expect run.resume(edit budget, toward_heads) == :needs(:fair_bit)
+  budget.fair_bits = 5
+  expect run.resume(edit budget, toward_heads) == :needs(:flip("a"))
+  expect budget == Budget { flips: 0, fair_bits: 4 }
+
+  budget.flips = 1
+  outcome = four_draws().toss(toward_heads)
+  expect outcome.is_heads and outcome.cost.total_flips() == 3 and outcome.cost.fair_bits == 1
+  expect run.resume(edit budget, toward_heads) == :landed(outcome)
+}
+
+test "a run that has landed keeps its outcome, and draws no more" {
+  var run = four_draws().start(), budget = Budget { flips: 9, fair_bits: 9 }
+  outcome = run.finish(toward_heads)
+  expect run.resume(edit budget, _ => panic("nothing is needed")) == :landed(outcome)
+  expect budget == Budget { flips: 9, fair_bits: 9 }
+}
+
+data Offline {}
+
+test "a source that fails leaves the run waiting for the same flip" {
+  var run = four_draws().start(), budget = Budget { flips: 3, fair_bits: 1 }
+  expect run.resume(edit budget, request => {
+    if request == :flip("b") { fail Offline {} }
+    true
+  }) fails Offline {}
+
+  expect run.status() == :needs(:flip("b")) and budget == Budget { flips: 2, fair_bits: 1 }
+  expect run.resume(edit budget, toward_heads) == :landed(four_draws().toss(toward_heads))
 }
