@@ -17,6 +17,13 @@ pub fn Chance.of(value: Fraction) -> Chance? {
   Chance { heads: value.numerator.magnitude, total: value.denominator.magnitude }
 }
 
+// Returns the chance whose odds are `heads` to `tails`.
+pub fn Chance.from_odds(heads: Nat, tails: Nat) -> Chance {
+  require not (heads.is_zero() and tails.is_zero())
+
+  Chance { heads, total: heads.add(tails) }
+}
+
 // Returns true if the chance is 1, false if it's 0, and none if it's in between.
 pub fn Chance.certain_side(self) -> Bool? {
   claim (result == true) == (@heads.value() == @total.value())

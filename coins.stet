@@ -7,9 +7,9 @@ pub module
 
 import big { Integer, Nat }
 import ./chance { Chance }
-import ./fraction as fractions
+import ./fraction as fractions { Scaled }
 import ./machine { Machine }
-import ./plan as plans { Plan }
+import ./plan as plans { Plan, Share }
 import ./run as runs
 
 pub type Fraction = fractions.Fraction
@@ -27,13 +27,14 @@ pub type NotRequested = runs.NotRequested
 pub type Coin { plan: Plan }
 
 // Why a description isn't a coin.
-pub type Refusal = not_a_chance(Fraction) | negative_exponent(Int)
+pub type Refusal = not_a_chance(Fraction) | negative_exponent(Int) | weights_total(Fraction)
 
 pub Refusal is Shown {
   fn text(self) -> Text {
     match self {
       :not_a_chance(value) => "{value} isn't a chance, since it's outside 0 to 1"
       :negative_exponent(exponent) => "a chance to the power {exponent} would be above 1"
+      :weights_total(total) => "a mixture's weights add up to {total}, and not to 1"
     }
   }
 }
@@ -80,6 +81,26 @@ pub fn Coin.choose(self, if_heads: Coin, if_tails: Coin) -> Coin {
   Coin { plan: plans.branch(@plan, if_heads.plan, if_tails.plan) }
 }
 
+// The sum of each weight times its coin's chance. The weights have to be chances that add up to
+// exactly 1. Only the coin that's picked is tossed.
+pub fn mixture(parts: [(Fraction, Coin)]) -> Coin fails Refusal {
+  claim if succeeds {
+    every part in parts { part.0.is_chance() }
+  }
+
+  weights = parts.map(((weight, _)) => weight)
+  _ = to_chances(weights)
+  Scaled { numerators, denominator } = fractions.over_one_denominator(weights)
+  var shares = List<Share>(), total = Integer.from_int(0)
+  for index, numerator in numerators {
+    shares.push(Share { weight: numerator.magnitude, plan: parts[index].1.plan })
+    total = total.add(numerator)
+  }
+
+  if total != denominator { fail :weights_total(fractions.reduced(total, denominator)) }
+  Coin { plan: plans.pick(shares.filter(share => not share.weight.is_zero())) }
+}
+
 // Begins one toss of this coin.
 pub fn Coin.start(self) -> Run { runs.start(Machine.new(@plan)) }
 
@@ -91,6 +112,12 @@ pub fn Coin.toss<E>(self, draw: fn(Request) -> Bool fails E) -> Outcome fails E 
 
 fn to_chance(value: Fraction) -> Chance fails Refusal {
   Chance.of(value) else fail :not_a_chance(value)
+}
+
+fn to_chances(values: [Fraction]) -> List<Chance> fails Refusal {
+  claim succeeds == every value in values { value.is_chance() }
+
+  values.map(value => to_chance(value))
 }
 
 fn to_count(exponent: Int) -> Nat fails Refusal {

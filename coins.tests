@@ -56,3 +56,24 @@ test "a coin can be nested deeper than the native stack" {
   for _ in 0..200_001 { coin = coin.complement() }
   expect not outcome_of(coin, [true]).is_heads
 }
+
+test "a mixture has exactly its chance" {
+  parts = [
+    (fraction(0), q()),
+    (fraction(0), p()),
+    (fraction(1, 2), p()),
+    (fraction(1, 3), q()),
+    (fraction(1, 6), p().complement()),
+  ]
+
+  expect has_chance(mixture(parts), fraction(8, 15))
+  expect has_chance(mixture([(fraction(1), q())]), fraction(8, 10))
+}
+
+test "a mixture is refused unless its weights are chances that add up to 1" {
+  expect mixture([(fraction(2, 3), p()), (fraction(1, 2), q())]) fails :weights_total(total)
+    and total == fraction(7, 6)
+  expect mixture([(fraction(2, 3), p())]) fails :weights_total(_)
+  expect mixture([]) fails :weights_total(_)
+  expect mixture([(fraction(-1, 2), p()), (fraction(3, 2), q())]) fails :not_a_chance(_)
+}

@@ -33,6 +33,25 @@ pub fn Fraction.of(numerator: Integer, denominator: Integer) -> Fraction fails Z
   }
 }
 
+// Several fractions, written over one denominator.
+internal data Scaled { numerators: List<Integer>, denominator: Integer }
+
+internal fn over_one_denominator(values: [Fraction]) -> Scaled {
+  claim result.denominator.value() > 0
+
+  var denominator = Integer.from_int(1)
+  for value in values {
+    invariant denominator.value() > 0
+
+    // This multiplies by just the factors that are still missing.
+    denominator = denominator.mul(reduced(denominator, value.denominator).denominator)
+  }
+
+  numerators =
+    values.map(value => value.numerator.mul(divide_exactly(denominator, value.denominator)))
+  Scaled { numerators, denominator }
+}
+
 internal fn reduced(numerator: Integer, denominator: Integer) -> Fraction {
   proved require denominator.value() > 0
   claim result.is_ratio(numerator.value(), denominator.value())

@@ -45,6 +45,26 @@ pub fn power(plan: Plan, count: Nat) -> Plan {
   result
 }
 
+pub data Share { weight: Nat, plan: Plan }
+
+// Tosses one of these plans, picked in proportion to its weight, which mustn't be 0. Halving the
+// list at each choice keeps the fair bits to about twice the logarithm of its size.
+pub fn pick(shares: [Share]) -> Plan {
+  require shares.size > 0
+  decreases shares.size
+
+  if shares is [only] { return only.plan }
+  first = shares[..shares.size / 2]
+  rest = shares[shares.size / 2..]
+  branch(known(Chance.from_odds(total_weight(first), total_weight(rest))), pick(first), pick(rest))
+}
+
+fn total_weight(shares: [Share]) -> Nat {
+  var total = Nat.zero()
+  for share in shares { total = total.add(share.weight) }
+  total
+}
+
 fn certain_side(plan: Plan) -> Bool? {
   if plan.value is :certain(side) { side } else { none }
 }
