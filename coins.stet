@@ -9,7 +9,7 @@ import big { Integer, Nat }
 import ./chance { Chance }
 import ./fraction as fractions { Scaled }
 import ./machine { Machine }
-import ./plan as plans { Plan, Share }
+import ./plan as plans { Plan, Race, Share }
 import ./run as runs
 
 pub type Fraction = fractions.Fraction
@@ -27,7 +27,12 @@ pub type NotRequested = runs.NotRequested
 pub type Coin { plan: Plan }
 
 // Why a description isn't a coin.
-pub type Refusal = not_a_chance(Fraction) | negative_exponent(Int) | weights_total(Fraction)
+pub type Refusal =
+  | not_a_chance(Fraction)
+  | negative_exponent(Int)
+  | weights_total(Fraction)
+  | negative(Fraction)
+  | zero_over_zero
 
 pub Refusal is Shown {
   fn text(self) -> Text {
@@ -35,6 +40,8 @@ pub Refusal is Shown {
       :not_a_chance(value) => "{value} isn't a chance, since it's outside 0 to 1"
       :negative_exponent(exponent) => "a chance to the power {exponent} would be above 1"
       :weights_total(total) => "a mixture's weights add up to {total}, and not to 1"
+      :negative(value) => "a weight or a rate can't be negative, and {value} is"
+      :zero_over_zero => "this ratio is always 0/0, so it would never land"
     }
   }
 }
@@ -101,6 +108,24 @@ pub fn mixture(parts: [(Fraction, Coin)]) -> Coin fails Refusal {
   Coin { plan: plans.pick(shares.filter(share => not share.weight.is_zero())) }
 }
 
+// cp / (cp + q), where c is the weight: the coin whose odds are cp to q. This is the "two-coin"
+// method. It takes (c + 1) / (cp + q) tosses of the two on average, so never lands if cp + q is 0.
+pub fn Coin.against(self, other: Coin, weight: Fraction = fractions.one()) -> Coin fails Refusal {
+  pick = Chance.from_odds(nonnegative_numerator(weight), weight.denominator.magnitude)
+  race(Race { pick: plans.known(pick), if_heads: @plan, if_tails: other.plan })
+}
+
+// cp / (cp + 1 - p): this coin, with its odds multiplied by c.
+pub fn Coin.scale_odds(self, factor: Fraction) -> Coin fails Refusal {
+  @against(@complement(), factor)
+}
+
+// p(1 - q) / (p(1 - q) + (1 - p)q): the coin whose odds are this one's divided by the other's. It
+// tosses both until they differ, so it never lands if p and q are both 0 or both 1.
+pub fn Coin.odds_ratio(self, other: Coin) -> Coin fails Refusal {
+  race(Race { pick: @plan, if_heads: plans.complement(other.plan), if_tails: other.plan })
+}
+
 // Begins one toss of this coin.
 pub fn Coin.start(self) -> Run { runs.start(Machine.new(@plan)) }
 
@@ -108,6 +133,10 @@ pub fn Coin.start(self) -> Run { runs.start(Machine.new(@plan)) }
 pub fn Coin.toss<E>(self, draw: fn(Request) -> Bool fails E) -> Outcome fails E {
   var run = @start()
   run.finish(draw)
+}
+
+fn race(take parts: Race) -> Coin fails Refusal {
+  Coin { plan: plans.race(parts) else fail :zero_over_zero }
 }
 
 fn to_chance(value: Fraction) -> Chance fails Refusal {
@@ -118,6 +147,11 @@ fn to_chances(values: [Fraction]) -> List<Chance> fails Refusal {
   claim succeeds == every value in values { value.is_chance() }
 
   values.map(value => to_chance(value))
+}
+
+fn nonnegative_numerator(value: Fraction) -> Nat fails Refusal {
+  if value.numerator.negative { fail :negative(value) }
+  value.numerator.magnitude
 }
 
 fn to_count(exponent: Int) -> Nat fails Refusal {

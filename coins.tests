@@ -77,3 +77,31 @@ test "a mixture is refused unless its weights are chances that add up to 1" {
   expect mixture([]) fails :weights_total(_)
   expect mixture([(fraction(-1, 2), p()), (fraction(3, 2), q())]) fails :not_a_chance(_)
 }
+
+test "ratios have exactly their chances" {
+  expect has_chance(p().against(q()), fraction(3, 11))
+  expect has_chance(p().against(q(), weight: fraction(5, 3)), fraction(5, 13))
+  expect has_chance(p().against(q(), weight: fraction(0)), fraction(0))
+  expect has_chance(p().against(constant(fraction(1))), fraction(3, 13))
+  expect has_chance(p().scale_odds(fraction(2)), fraction(6, 13))
+  expect has_chance(p().odds_ratio(q()), fraction(3, 31))
+}
+
+test "a coin's odds ratio with itself is von Neumann's fair coin, and needs no fair bits" {
+  fair = p().odds_ratio(p())
+  expect has_chance(fair, fraction(1, 2))
+  outcome = outcome_of(fair, [true, true, false, false, true, false])
+  expect outcome == Outcome { is_heads: true, cost: Cost { flips: Map.of_pairs([("p", 6)]) } }
+}
+
+test "a negative weight is refused, and so is a ratio that's plainly 0/0" {
+  zero = constant(fraction(0))
+  one = constant(fraction(1))
+  expect p().against(q(), weight: fraction(-1, 9)) fails :negative(_)
+  expect zero.against(p().times(zero)) fails :zero_over_zero
+  expect p().against(zero, weight: fraction(0)) fails :zero_over_zero
+  expect one.scale_odds(fraction(0)) fails :zero_over_zero
+  expect one.odds_ratio(one) fails :zero_over_zero
+  expect zero.odds_ratio(zero) fails :zero_over_zero
+  expect outcome_of(one.odds_ratio(zero), []).is_heads
+}

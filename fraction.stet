@@ -33,6 +33,10 @@ pub fn Fraction.of(numerator: Integer, denominator: Integer) -> Fraction fails Z
   }
 }
 
+internal fn one() -> Fraction {
+  Fraction { numerator: Integer.from_int(1), denominator: Integer.from_int(1) }
+}
+
 // Several fractions, written over one denominator.
 internal data Scaled { numerators: List<Integer>, denominator: Integer }
 

@@ -2,7 +2,7 @@
 // and a plan can be nested to any depth.
 
 import ./chance { Chance }
-import ./plan { Plan }
+import ./plan { Plan, Race }
 
 // A draw that a run needs: a fresh flip of the source with this name, or a fresh fair bit.
 pub type Request = flip(Text) | fair_bit
@@ -11,7 +11,7 @@ pub type Request = flip(Text) | fair_bit
 pub type Position = flipping(Text) | comparing(Chance) | landed(Bool)
 
 // A step that has tossed one of its parts, and is waiting to hear how that landed.
-type Frame = branching(Plan, Plan)
+type Frame = branching(Plan, Plan) | picking(Race) | trying(Race, Bool)
 
 // What the machine does next between draws: toss a plan, or tell the top frame how its part landed.
 type Move = toss(Plan) | report(Bool)
@@ -49,18 +49,22 @@ fn advance(edit frames: List<Frame>, take first: Move) -> Position {
         :known(chance) => return :comparing(chance)
         :branch(selector, if_heads, if_tails) =>
           call(edit frames, selector, :branching(if_heads, if_tails))
+        :race(race) => call(edit frames, race.pick, :picking(race))
       }
       :report(side) => {
         frame = frames.pop() else return :landed(side)
-        continue_frame(frame, side)
+        continue_frame(edit frames, frame, side)
       }
     }
   }
 }
 
-fn continue_frame(take frame: Frame, is_heads: Bool) -> Move {
+fn continue_frame(edit frames: List<Frame>, take frame: Frame, is_heads: Bool) -> Move {
   match take frame {
     :branching(if_heads, if_tails) => :toss(if is_heads { if_heads } else { if_tails })
+    :picking(race) => call(edit frames, race.entrant(is_heads), :trying(race, is_heads))
+    :trying(_, picked) if is_heads => :report(picked)
+    :trying(race, _) => call(edit frames, race.pick, :picking(race))
   }
 }
 

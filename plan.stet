@@ -9,7 +9,16 @@ import ./chance { Chance }
 // A plan's parts are shared, and not copied.
 pub type Plan = Frozen<Step>
 
-pub type Step = certain(Bool) | source(Text) | known(Chance) | branch(Plan, Plan, Plan)
+pub type Step = certain(Bool) | source(Text) | known(Chance) | branch(Plan, Plan, Plan) | race(Race)
+
+// Each round tosses `pick`, and then the plan for the side that it showed. If that lands heads, the
+// race lands on the picked side, and otherwise it starts again. So if the three have the chances w,
+// p and q, the odds of heads are wp to (1 - w)q.
+pub data Race { pick: Plan, if_heads: Plan, if_tails: Plan }
+
+pub fn Race.entrant(self, side: Bool) -> Plan {
+  if side { @if_heads } else { @if_tails }
+}
 
 pub fn certain(is_heads: Bool) -> Plan { Frozen.of(Step.certain(is_heads)) }
 
@@ -63,6 +72,16 @@ fn total_weight(shares: [Share]) -> Nat {
   var total = Nat.zero()
   for share in shares { total = total.add(share.weight) }
   total
+}
+
+// Returns none if it's plain that no round could ever end the race.
+pub fn race(take parts: Race) -> Plan? {
+  if certain_side(parts.if_heads) == false and certain_side(parts.if_tails) == false { return none }
+  if certain_side(parts.pick) is some(side) and certain_side(parts.entrant(side)) is some(wins) {
+    return if wins { certain(side) } else { none }
+  }
+
+  Frozen.of(Step.race(parts))
 }
 
 fn certain_side(plan: Plan) -> Bool? {

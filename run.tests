@@ -75,3 +75,10 @@ test "a source that fails leaves the run waiting for the same flip" {
   expect run.status() == :needs(:flip("b")) and budget == Budget { flips: 2, fair_bits: 1 }
   expect run.resume(edit budget, toward_heads) == :landed(four_draws().toss(toward_heads))
 }
+
+test "a ratio of two sources that never land heads uses up its budget, and has no outcome" {
+  var run = source("a").against(source("b")).start()
+  var budget = Budget { flips: 10_000, fair_bits: 20_000 }
+  expect run.resume(edit budget, _ => false) == :needs(:flip("a"))
+  expect run.cost.total_flips() == 10_000 and budget.flips == 0
+}
