@@ -17,6 +17,12 @@ pub fn Chance.of(value: Fraction) -> Chance? {
   Chance { heads: value.numerator.magnitude, total: value.denominator.magnitude }
 }
 
+pub fn Chance.out_of(take heads: Nat, take total: Nat) -> Chance {
+  require not total.is_zero() and heads.compare(total) <= 0
+
+  Chance { heads, total }
+}
+
 // Returns the chance whose odds are `heads` to `tails`.
 pub fn Chance.from_odds(heads: Nat, tails: Nat) -> Chance {
   require not (heads.is_zero() and tails.is_zero())

@@ -126,6 +126,16 @@ pub fn Coin.odds_ratio(self, other: Coin) -> Coin fails Refusal {
   race(Race { pick: @plan, if_heads: plans.complement(other.plan), if_tails: other.plan })
 }
 
+// exp(-rp), for any rate r that isn't negative. A large rate is still cheap unless p is small: on
+// average this coin is tossed at most 2 * min(r, 2 / p) times.
+pub fn Coin.exp_minus(self, rate: Fraction = fractions.one()) -> Coin fails Refusal {
+  // With r = n + f, where n is whole and f is below 1, this is exp(-p)^n * exp(-fp).
+  denominator = rate.denominator.magnitude
+  split = nonnegative_numerator(rate).div_rem(denominator) else panic("a denominator isn't 0")
+  rest = plans.both(plans.known(Chance.out_of(split.remainder, denominator)), @plan)
+  Coin { plan: plans.both(plans.power(plans.series(@plan), split.quotient), plans.series(rest)) }
+}
+
 // Begins one toss of this coin.
 pub fn Coin.start(self) -> Run { runs.start(Machine.new(@plan)) }
 

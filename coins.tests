@@ -105,3 +105,33 @@ test "a negative weight is refused, and so is a ratio that's plainly 0/0" {
   expect zero.odds_ratio(zero) fails :zero_over_zero
   expect outcome_of(one.odds_ratio(zero), []).is_heads
 }
+
+// Returns the number that has these digits after its decimal point.
+fn point(digits: Str) -> Fraction {
+  numerator = Integer.parse_decimal(digits) else panic("not digits")
+  Fraction.of(numerator, Integer.from_int(10).pow(digits.size))
+}
+
+// The digits are from Python's decimal module.
+test "exponentials have exactly their chances" {
+  one = constant(fraction(1))
+  expect has_chance(one.exp_minus(), point("3678794411714423215955237701614608674458"))
+  expect has_chance(p().exp_minus(), point("7408182206817178660668737793178168721822"))
+  expect has_chance(
+    q().exp_minus(fraction(1, 3)),
+    point("7659283383646486927116676570195051042415"),
+  )
+  expect has_chance(
+    p().exp_minus(fraction(7, 2)),
+    point("3499377491111553546717988735768156404639"),
+  )
+  expect has_chance(p().exp_minus(fraction(0)), fraction(1))
+}
+
+expect p().exp_minus(fraction(-1, 9)) fails :negative(_)
+
+test "a huge rate is cheap to build and to run" {
+  rate = Fraction.of(Integer.from_int(10).pow(100), Integer.from_int(7))
+  expect not outcome_of(p().exp_minus(rate), [false, false, true, true]).is_heads
+  expect outcome_of(constant(fraction(0)).exp_minus(rate), []).is_heads
+}

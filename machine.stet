@@ -2,7 +2,7 @@
 // and a plan can be nested to any depth.
 
 import ./chance { Chance }
-import ./plan { Plan, Race }
+import ./plan as plans { Plan, Race }
 
 // A draw that a run needs: a fresh flip of the source with this name, or a fresh fair bit.
 pub type Request = flip(Text) | fair_bit
@@ -11,7 +11,7 @@ pub type Request = flip(Text) | fair_bit
 pub type Position = flipping(Text) | comparing(Chance) | landed(Bool)
 
 // A step that has tossed one of its parts, and is waiting to hear how that landed.
-type Frame = branching(Plan, Plan) | picking(Race) | trying(Race, Bool)
+type Frame = branching(Plan, Plan) | picking(Race) | trying(Race, Bool) | at_trial(Plan, u64)
 
 // What the machine does next between draws: toss a plan, or tell the top frame how its part landed.
 type Move = toss(Plan) | report(Bool)
@@ -50,6 +50,7 @@ fn advance(edit frames: List<Frame>, take first: Move) -> Position {
         :branch(selector, if_heads, if_tails) =>
           call(edit frames, selector, :branching(if_heads, if_tails))
         :race(race) => call(edit frames, race.pick, :picking(race))
+        :series(part) => call(edit frames, part, :at_trial(part, 1))
       }
       :report(side) => {
         frame = frames.pop() else return :landed(side)
@@ -65,6 +66,9 @@ fn continue_frame(edit frames: List<Frame>, take frame: Frame, is_heads: Bool) -
     :picking(race) => call(edit frames, race.entrant(is_heads), :trying(race, is_heads))
     :trying(_, picked) if is_heads => :report(picked)
     :trying(race, _) => call(edit frames, race.pick, :picking(race))
+    :at_trial(part, k) if is_heads =>
+      call(edit frames, plans.trial(part, k + 1), :at_trial(part, k + 1))
+    :at_trial(_, k) => :report(k % 2 == 1)
   }
 }
 

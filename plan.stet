@@ -9,7 +9,13 @@ import ./chance { Chance }
 // A plan's parts are shared, and not copied.
 pub type Plan = Frozen<Step>
 
-pub type Step = certain(Bool) | source(Text) | known(Chance) | branch(Plan, Plan, Plan) | race(Race)
+pub type Step =
+  | certain(Bool)
+  | source(Text)
+  | known(Chance)
+  | branch(Plan, Plan, Plan)
+  | race(Race)
+  | series(Plan)
 
 // Each round tosses `pick`, and then the plan for the side that it showed. If that lands heads, the
 // race lands on the picked side, and otherwise it starts again. So if the three have the chances w,
@@ -82,6 +88,18 @@ pub fn race(take parts: Race) -> Plan? {
   }
 
   Frozen.of(Step.race(parts))
+}
+
+// Lands heads with chance exp(-p), by von Neumann's method. Trial k succeeds with chance p/k, so
+// the first n all do with chance p^n / n!. The series lands heads if the first to fail is an odd
+// one, which has the chance 1 - p + p^2/2! - p^3/3! + ...
+pub fn series(plan: Plan) -> Plan {
+  if certain_side(plan) == false { certain(true) } else { Frozen.of(Step.series(plan)) }
+}
+
+// Trial k of a series. The fair bits come first, since they may save a flip.
+pub fn trial(plan: Plan, k: u64) -> Plan {
+  both(known(Chance.out_of(Nat.from_u64(1), Nat.from_u64(k))), plan)
 }
 
 fn certain_side(plan: Plan) -> Bool? {
