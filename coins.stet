@@ -33,6 +33,7 @@ pub type Refusal =
   | weights_total(Fraction)
   | negative(Fraction)
   | zero_over_zero
+  | no_coefficients
 
 pub Refusal is Shown {
   fn text(self) -> Text {
@@ -42,6 +43,7 @@ pub Refusal is Shown {
       :weights_total(total) => "a mixture's weights add up to {total}, and not to 1"
       :negative(value) => "a weight or a rate can't be negative, and {value} is"
       :zero_over_zero => "this ratio is always 0/0, so it would never land"
+      :no_coefficients => "a polynomial needs at least one coefficient"
     }
   }
 }
@@ -134,6 +136,16 @@ pub fn Coin.exp_minus(self, rate: Fraction = fractions.one()) -> Coin fails Refu
   split = nonnegative_numerator(rate).div_rem(denominator) else panic("a denominator isn't 0")
   rest = plans.both(plans.known(Chance.out_of(split.remainder, denominator)), @plan)
   Coin { plan: plans.both(plans.power(plans.series(@plan), split.quotient), plans.series(rest)) }
+}
+
+// The polynomial in p that has these n + 1 Bernstein coefficients: the sum of b[k] C(n, k) p^k
+// (1 - p)^(n - k). So b[k] is the chance of heads if k of n tosses of this coin land heads, and has
+// to be from 0 to 1. It stops tossing once the rest of the n couldn't matter.
+pub fn Coin.bernstein(self, coefficients: [Fraction]) -> Coin fails Refusal {
+  claim succeeds == (coefficients.size > 0 and every value in coefficients { value.is_chance() })
+
+  if coefficients.is_empty() { fail :no_coefficients }
+  Coin { plan: plans.count(@plan, to_chances(coefficients)) }
 }
 
 // Begins one toss of this coin.

@@ -135,3 +135,33 @@ test "a huge rate is cheap to build and to run" {
   expect not outcome_of(p().exp_minus(rate), [false, false, true, true]).is_heads
   expect outcome_of(constant(fraction(0)).exp_minus(rate), []).is_heads
 }
+
+fn all_over(denominator: Int, numerators: [Int]) -> List<Fraction> {
+  numerators.map(numerator => fraction(numerator, denominator))
+}
+
+test "Bernstein polynomials have exactly their chances" {
+  expect has_chance(p().bernstein(all_over(7, [2])), fraction(2, 7))
+  expect has_chance(p().bernstein(all_over(1, [0, 1, 0])), fraction(42, 100))
+  expect has_chance(p().bernstein(all_over(1, [0, 0, 1, 1])), fraction(216, 1000))
+
+  // (0.343 + 0.441 + 3 * 0.189 + 2 * 0.027) / 3
+  expect has_chance(p().bernstein(all_over(3, [1, 1, 3, 2])), fraction(1405, 3000))
+  expect has_chance(constant(fraction(1)).bernstein(all_over(3, [1, 0, 2])), fraction(2, 3))
+  expect has_chance(constant(fraction(0)).bernstein(all_over(3, [1, 0, 2])), fraction(1, 3))
+}
+
+test "a best of five stops once it's decided" {
+  majority = p().bernstein(all_over(1, [0, 0, 0, 1, 1, 1]))
+  expect outcome_of(majority, [true, true, true]).is_heads
+  expect not outcome_of(majority, [false, true, false, false]).is_heads
+  expect outcome_of(majority, [false, true, false, true, true]).is_heads
+  expect outcome_of(p().bernstein(all_over(1, [1, 1, 1])), []).is_heads
+}
+
+test "a Bernstein coefficient outside 0 to 1 is refused" {
+  expect p().bernstein(all_over(4, [0, 5, 0])) fails :not_a_chance(value)
+    and value == fraction(5, 4)
+  expect p().bernstein(all_over(4, [4, 4, -1])) fails :not_a_chance(_)
+  expect p().bernstein([]) fails :no_coefficients
+}

@@ -2,7 +2,7 @@
 // and a plan can be nested to any depth.
 
 import ./chance { Chance }
-import ./plan as plans { Plan, Race }
+import ./plan as plans { Count, Plan, Race }
 
 // A draw that a run needs: a fresh flip of the source with this name, or a fresh fair bit.
 pub type Request = flip(Text) | fair_bit
@@ -11,7 +11,15 @@ pub type Request = flip(Text) | fair_bit
 pub type Position = flipping(Text) | comparing(Chance) | landed(Bool)
 
 // A step that has tossed one of its parts, and is waiting to hear how that landed.
-type Frame = branching(Plan, Plan) | picking(Race) | trying(Race, Bool) | at_trial(Plan, u64)
+type Frame =
+  | branching(Plan, Plan)
+  | picking(Race)
+  | trying(Race, Bool)
+  | at_trial(Plan, u64)
+  | counting(Tally)
+
+// How the tosses of a Count have landed so far.
+type Tally { count: Count, heads: Int = 0, tails: Int = 0 }
 
 // What the machine does next between draws: toss a plan, or tell the top frame how its part landed.
 type Move = toss(Plan) | report(Bool)
@@ -51,6 +59,7 @@ fn advance(edit frames: List<Frame>, take first: Move) -> Position {
           call(edit frames, selector, :branching(if_heads, if_tails))
         :race(race) => call(edit frames, race.pick, :picking(race))
         :series(part) => call(edit frames, part, :at_trial(part, 1))
+        :count(count) => call(edit frames, count.part, :counting(Tally { count }))
       }
       :report(side) => {
         frame = frames.pop() else return :landed(side)
@@ -69,6 +78,14 @@ fn continue_frame(edit frames: List<Frame>, take frame: Frame, is_heads: Bool) -
     :at_trial(part, k) if is_heads =>
       call(edit frames, plans.trial(part, k + 1), :at_trial(part, k + 1))
     :at_trial(_, k) => :report(k % 2 == 1)
+    :counting(before) => {
+      var tally = before
+      if is_heads { tally.heads += 1 } else { tally.tails += 1 }
+      match tally.count.decided(tally.heads, tally.tails) {
+        some(plan) => :toss(plan)
+        none => call(edit frames, tally.count.part, :counting(tally))
+      }
+    }
   }
 }
 

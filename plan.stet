@@ -16,6 +16,7 @@ pub type Step =
   | branch(Plan, Plan, Plan)
   | race(Race)
   | series(Plan)
+  | count(Count)
 
 // Each round tosses `pick`, and then the plan for the side that it showed. If that lands heads, the
 // race lands on the picked side, and otherwise it starts again. So if the three have the chances w,
@@ -24,6 +25,20 @@ pub data Race { pick: Plan, if_heads: Plan, if_tails: Plan }
 
 pub fn Race.entrant(self, side: Bool) -> Plan {
   if side { @if_heads } else { @if_tails }
+}
+
+// Tosses `part` once for each row but the first, and then goes on to the row for the number of
+// heads.
+pub data Count { part: Plan, rows: Frozen<List<Row>> }
+
+// `repeats` is how many of the rows that come straight after this one are the same as it.
+pub data Row { plan: Plan, repeats: Int }
+
+// Returns the plan to go on to, if it's the same however the remaining tosses land.
+pub fn Count.decided(self, heads: Int, tails: Int) -> Plan? {
+  tosses_left = @rows.value.size - 1 - heads - tails
+  row = @rows.value[heads]
+  if row.repeats >= tosses_left { row.plan } else { none }
 }
 
 pub fn certain(is_heads: Bool) -> Plan { Frozen.of(Step.certain(is_heads)) }
@@ -100,6 +115,25 @@ pub fn series(plan: Plan) -> Plan {
 // Trial k of a series. The fair bits come first, since they may save a flip.
 pub fn trial(plan: Plan, k: u64) -> Plan {
   both(known(Chance.out_of(Nat.from_u64(1), Nat.from_u64(k))), plan)
+}
+
+// Lands heads with `chances[k]` if k tosses of the part do, out of one fewer than there are
+// chances.
+pub fn count(part: Plan, chances: [Chance]) -> Plan {
+  require chances.size > 0
+
+  last = chances.size - 1
+  if certain_side(part) is some(side) {
+    return known(chances[if side { last } else { 0 }])
+  }
+
+  var rows = chances.map(chance => Row { plan: known(chance), repeats: 0 })
+  for k in reverse 0..last {
+    if chances[k] == chances[k + 1] { rows[k].repeats = rows[k + 1].repeats + 1 }
+  }
+
+  whole = Count { part, rows: Frozen.of(rows) }
+  whole.decided(0, 0) else Frozen.of(Step.count(whole))
 }
 
 fn certain_side(plan: Plan) -> Bool? {
