@@ -10,6 +10,7 @@ import ./chance { Chance }
 import ./fraction as fractions { Scaled }
 import ./machine { Machine }
 import ./plan as plans { Plan, Race, Share }
+import ./polynomial { Polynomial }
 import ./run as runs
 
 pub type Fraction = fractions.Fraction
@@ -34,6 +35,7 @@ pub type Refusal =
   | negative(Fraction)
   | zero_over_zero
   | no_coefficients
+  | max_degree_exceeded(Int)
 
 pub Refusal is Shown {
   fn text(self) -> Text {
@@ -44,6 +46,8 @@ pub Refusal is Shown {
       :negative(value) => "a weight or a rate can't be negative, and {value} is"
       :zero_over_zero => "this ratio is always 0/0, so it would never land"
       :no_coefficients => "a polynomial needs at least one coefficient"
+      :max_degree_exceeded(limit) =>
+        "this polynomial needs more tosses than max_degree, which is {limit}"
     }
   }
 }
@@ -146,6 +150,18 @@ pub fn Coin.bernstein(self, coefficients: [Fraction]) -> Coin fails Refusal {
 
   if coefficients.is_empty() { fail :no_coefficients }
   Coin { plan: plans.count(@plan, to_chances(coefficients)) }
+}
+
+// a[0] + a[1]p + a[2]p^2 + ..., for a polynomial that's either a constant chance, or strictly
+// between 0 and 1 whenever p is.
+//
+// It's rewritten with Bernstein coefficients, which can take a higher degree, and so more tosses,
+// the closer it comes to 0 or 1. `max_degree` limits how far the degree is raised.
+pub fn Coin.polynomial(self, coefficients: [Fraction], max_degree: Int = 10_000) -> Coin
+    fails Refusal {
+  if coefficients.is_empty() { fail :no_coefficients }
+  polynomial = Polynomial.new(coefficients)
+  @bernstein(polynomial.as_chances(max_degree) else fail :max_degree_exceeded(max_degree))
 }
 
 // Begins one toss of this coin.

@@ -165,3 +165,17 @@ test "a Bernstein coefficient outside 0 to 1 is refused" {
   expect p().bernstein(all_over(4, [4, 4, -1])) fails :not_a_chance(_)
   expect p().bernstein([]) fails :no_coefficients
 }
+
+test "polynomials in powers of p have exactly their chances" {
+  expect has_chance(p().polynomial(all_over(1, [0, 0, 3, -2])), fraction(216, 1000))
+  expect has_chance(p().polynomial(all_over(10, [0, 39, -39])), fraction(819, 1000))
+  expect has_chance(q().polynomial(all_over(10, [3, -10, 10])), fraction(14, 100))
+  expect has_chance(p().polynomial(all_over(1, [1, 0])), fraction(1))
+}
+
+test "a polynomial that needs too high a degree says so" {
+  close = all_over(100, [0, 399, -399])
+  expect p().polynomial(close, max_degree: 398) fails :max_degree_exceeded(398)
+  _ = p().polynomial(close, max_degree: 399)
+  expect p().polynomial([]) fails :no_coefficients
+}

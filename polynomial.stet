@@ -1,0 +1,80 @@
+// Rewrites a polynomial with Bernstein coefficients that are all chances.
+//
+// A polynomial has a Bernstein form at every degree from its own upward. Raising the degree by one
+// replaces each coefficient with an average of two, so once they're all chances, they stay so.
+
+import big { Integer }
+import ./fraction as fractions { Fraction }
+
+// The coefficient of p^j is `numerators[j] / denominator`. The last isn't 0, unless it's the only
+// one.
+pub type Polynomial { numerators: List<Integer>, denominator: Integer }
+  claim @denominator.value() > 0
+
+// The coefficients start with the constant term.
+pub fn Polynomial.new(coefficients: [Fraction]) -> Polynomial {
+  require coefficients.size > 0
+
+  degree = coefficients.find_last_where(value => not value.numerator.is_zero()) else 0
+  scaled = fractions.over_one_denominator(coefficients[..degree + 1])
+  Polynomial { numerators: scaled.numerators, denominator: scaled.denominator }
+}
+
+fn Polynomial.degree(self) -> Int { @numerators.size - 1 }
+
+// Returns the Bernstein coefficients of the lowest degree at which they're all chances, or none if
+// that would mean raising the degree past `max_degree`.
+pub fn Polynomial.as_chances(self, max_degree: Int) -> List<Fraction>? {
+  // Double the degree until it's high enough, and then search between the last two.
+  var too_low = @degree() - 1, enough = @degree()
+  while not @fits(enough) {
+    if enough >= max_degree { return none }
+    too_low = enough
+    enough += min(enough + 1, max_degree - enough)
+  }
+
+  while enough - too_low > 1 {
+    middle = too_low + (enough - too_low) / 2
+    if @fits(middle) { enough = middle } else { too_low = middle }
+  }
+
+  form = @form(enough)
+  List.filled_by(enough + 1, k => fractions.reduced(form.numerator(k), form.denominator))
+}
+
+// Whether the Bernstein coefficients of this degree are all chances.
+fn Polynomial.fits(self, degree: Int) -> Bool {
+  form = @form(degree)
+  for k in 0..=degree {
+    numerator = form.numerator(k)
+    if numerator.negative or numerator.compare(form.denominator) > 0 { return false }
+  }
+
+  true
+}
+
+// The Bernstein form of some degree n. Its coefficient k is the sum over j of the coefficient of
+// p^j times k(k - 1)...(k - j + 1) / n(n - 1)...(n - j + 1). `terms` has all of that but the part
+// in k, over one denominator.
+type Form { terms: List<Integer>, denominator: Integer }
+  claim @denominator.value() > 0
+
+fn Polynomial.form(self, n: Int) -> Form {
+  require n >= @degree()
+
+  var terms = copy @numerators, scale = Integer.from_int(1)
+  for j in reverse 0..@degree() {
+    invariant scale.value() > 0
+
+    scale = scale.mul_int(n - j)
+    terms[j] = terms[j].mul(scale)
+  }
+
+  Form { terms, denominator: @denominator.mul(scale) }
+}
+
+fn Form.numerator(self, k: Int) -> Integer {
+  var sum = Integer.from_int(0)
+  for j, term in reverse @terms { sum = sum.mul_int(k - j).add(term) }
+  sum
+}
