@@ -36,6 +36,8 @@ pub type Refusal =
   | zero_over_zero
   | no_coefficients
   | max_degree_exceeded(Int)
+  | leaves_range
+  | touches_certainty
 
 pub Refusal is Shown {
   fn text(self) -> Text {
@@ -48,6 +50,9 @@ pub Refusal is Shown {
       :no_coefficients => "a polynomial needs at least one coefficient"
       :max_degree_exceeded(limit) =>
         "this polynomial needs more tosses than max_degree, which is {limit}"
+      :leaves_range => "this polynomial is outside 0 to 1 for some chance of its coin"
+      :touches_certainty =>
+        "this polynomial reaches 0 or 1 while its coin is uncertain, so no method can toss it"
     }
   }
 }
@@ -161,7 +166,12 @@ pub fn Coin.polynomial(self, coefficients: [Fraction], max_degree: Int = 10_000)
     fails Refusal {
   if coefficients.is_empty() { fail :no_coefficients }
   polynomial = Polynomial.new(coefficients)
-  @bernstein(polynomial.as_chances(max_degree) else fail :max_degree_exceeded(max_degree))
+  match polynomial.range() {
+    :leaves => fail :leaves_range
+    :touches => fail :touches_certainty
+    :suitable =>
+      @bernstein(polynomial.as_chances(max_degree) else fail :max_degree_exceeded(max_degree))
+  }
 }
 
 // Begins one toss of this coin.

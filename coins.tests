@@ -179,3 +179,16 @@ test "a polynomial that needs too high a degree says so" {
   _ = p().polynomial(close, max_degree: 399)
   expect p().polynomial([]) fails :no_coefficients
 }
+
+test "a polynomial that leaves 0 to 1 is refused, however slightly it does" {
+  scale = 10.pow(18)
+  expect p().polynomial(all_over(1, [0, 2])) fails :leaves_range
+  expect p().polynomial(all_over(2, [each(-1, 3)])) fails :leaves_range
+  expect p().polynomial(all_over(scale, [-1, scale])) fails :leaves_range
+  expect p().polynomial(all_over(scale, [1, 4 * scale, -4 * scale])) fails :leaves_range
+}
+
+test "a polynomial that touches 0 or 1 on the way is refused, whatever degree is allowed" {
+  coefficients = all_over(1, each([0, 4, -4], [1, -4, 4]))
+  expect p().polynomial(coefficients, max_degree: Int.max_value()) fails :touches_certainty
+}

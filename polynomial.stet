@@ -5,6 +5,7 @@
 
 import big { Integer }
 import ./fraction as fractions { Fraction }
+import ./roots
 
 // The coefficient of p^j is `numerators[j] / denominator`. The last isn't 0, unless it's the only
 // one.
@@ -21,6 +22,24 @@ pub fn Polynomial.new(coefficients: [Fraction]) -> Polynomial {
 }
 
 fn Polynomial.degree(self) -> Int { @numerators.size - 1 }
+
+// A polynomial is suitable if some degree makes its Bernstein coefficients all chances. Otherwise,
+// for some p strictly between 0 and 1, it leaves the range from 0 to 1 or touches one end of it.
+pub type Range = suitable | touches | leaves
+
+pub fn Polynomial.range(self) -> Range {
+  // This is much quicker than counting roots, and it settles the constants.
+  if @fits(@degree()) { return :suitable }
+  if @degree() == 0 { return :leaves }
+
+  var complement = @numerators.map(numerator => numerator.neg())
+  complement[0] = complement[0].add(@denominator)
+  match (roots.lowest(@numerators), roots.lowest(complement)) {
+    (:negative, _) | (_, :negative) => :leaves
+    (:zero, _) | (_, :zero) => :touches
+    (:positive, :positive) => :suitable
+  }
+}
 
 // Returns the Bernstein coefficients of the lowest degree at which they're all chances, or none if
 // that would mean raising the degree past `max_degree`.

@@ -24,3 +24,9 @@ test "the degree is raised no further than it has to be" {
   expect polynomial.as_chances(each(n, Int.max_value()))?.size == n + 1
   expect polynomial.as_chances(n - 1) is none
 }
+
+test "counting roots and raising the degree agree on which small cubics are suitable" {
+  coefficients = [each(0..=2), each(-4..=8), each(-8..=4), each(-2..=2)].map(n => fraction(n, 2))
+  polynomial = Polynomial.new(coefficients)
+  expect (polynomial.range() == :suitable) == (polynomial.as_chances(500) is not none)
+}
