@@ -12,12 +12,13 @@ pub data Bounds { low: i128, high: i128, whole: i128 }
 
 // A path's weight is its chance out of 2^bits, rounded down, so the weights of the paths that land
 // each way can only fall short of the truth. A path is dropped once its weight is 0, and paths that
-// reach the same state are merged, so that a loop doesn't multiply them.
-pub fn bounds(coin: Coin, tenths_of: fn(Str) -> Tenths, bits: Int) -> Bounds {
+// reach the same state are merged, so that a loop doesn't multiply them. Paths that are still
+// going after `max_draws` only widen the bounds.
+pub fn bounds(coin: Coin, tenths_of: fn(Str) -> Tenths, bits: Int, max_draws: Int) -> Bounds {
   whole = i128(1) << bits
   var found = Bounds { low: 0, high: whole, whole }
   var paths = Map.of_pairs([(coin.start().machine, whole)])
-  while paths.size > 0 {
+  for _ in 0..=max_draws {
     var next = Map<Machine, i128>()
     for machine, weight in paths {
       if machine.position is :landed(is_heads) {
@@ -42,7 +43,7 @@ pub fn bounds(coin: Coin, tenths_of: fn(Str) -> Tenths, bits: Int) -> Bounds {
 
 // Whether a coin's chance is this one to 24 decimal places, if p is 3/10 and q is 8/10.
 pub fn has_chance(coin: Coin, expected: Fraction) -> Bool {
-  found = bounds(coin, name => if name == "p" { 3 } else { 8 }, 100)
+  found = bounds(coin, name => if name == "p" { 3 } else { 8 }, bits: 100, max_draws: 2000)
   scaled = expected.numerator.mul(Integer.from_i128(found.whole))
   found.high - found.low < found.whole / i128(1_000_000_000_000) / 1_000_000_000_000
     and Integer.from_i128(found.low).mul(expected.denominator).compare(scaled) <= 0
