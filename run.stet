@@ -9,6 +9,12 @@ pub fn Cost.flips_of(self, source: Str) -> Int { @flips.get(source) else 0 }
 
 pub fn Cost.total_flips(self) -> Int { @flips.values().sum() }
 
+// Adds another cost to this one, to keep a total over many tosses.
+pub fn Cost.add(edit self, other: Cost) {
+  for name, flips in other.flips { @flips.get_or_insert(name, 0) += flips }
+  @fair_bits += other.fair_bits
+}
+
 fn Cost.count(edit self, request: Request) {
   match request {
     :flip(name) => @flips.get_or_insert(name, 0) += 1

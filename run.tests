@@ -82,3 +82,9 @@ test "a ratio of two sources that never land heads uses up its budget, and has n
   expect run.resume(edit budget, _ => false) == :needs(:flip("a"))
   expect run.cost.total_flips() == 10_000 and budget.flips == 0
 }
+
+test "costs add up source by source" {
+  var total = source("b").toss(toward_heads).cost
+  total.add(four_draws().toss(toward_heads).cost)
+  expect total == Cost { flips: Map.of_pairs([("a", 2), ("b", 2)]), fair_bits: 1 }
+}
