@@ -19,3 +19,14 @@
    have with no pause.
 5. The cost that I'm told is exactly what I supplied, source by source.
 6. Coefficients that would imply a chance outside 0 to 1 are refused, and suitable ones aren't.
+
+## Other rules that a user would notice
+- Sources with the same name are the same source, and share one line of the cost.
+- A run asks for no draw for a part that's plainly certain, so `p` times the constant 0 lands tails
+  at no cost. Every other part draws at least once, so a budget can always stop a run.
+- A ratio is "plainly 0/0" if both of its sides reduce to the constant 0, as a product with 0 does.
+  A ratio inside it isn't always reduced. Any other 0/0 is accepted, and never lands.
+- A polynomial is judged for every chance from 0 to 1, even if its coin can't have them all. So 2p is
+  refused even for a coin that's known to be below 1/2.
+- An empty product is 1, and so is any coin to the power 0. An empty mixture or polynomial is refused.
+- A budget limits the flips of all sources together, and fair bits apart from them.
