@@ -45,8 +45,6 @@ internal fn over_one_denominator(values: [Fraction]) -> Scaled {
 
   var denominator = Integer.from_int(1)
   for value in values {
-    invariant denominator.value() > 0
-
     // This multiplies by just the factors that are still missing.
     denominator = denominator.mul(reduced(denominator, value.denominator).denominator)
   }

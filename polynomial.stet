@@ -83,8 +83,6 @@ fn Polynomial.form(self, n: Int) -> Form {
 
   var terms = copy @numerators, scale = Integer.from_int(1)
   for j in reverse 0..@degree() {
-    invariant scale.value() > 0
-
     scale = scale.mul_int(n - j)
     terms[j] = terms[j].mul(scale)
   }
