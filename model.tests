@@ -1,8 +1,9 @@
 // Compares generated coins with the formulas that describe them, worked out in floating point.
 
 import random
-import ./bounds { Tenths, bounds }
+import ./bounds { Tenths }
 import ./coins { Budget, Coin, Fraction, Request }
+import ./solve { solve }
 
 type Source = p | q
 type Sixths = Int where 0 <= it <= 6
@@ -99,14 +100,9 @@ fn share(x: F64, y: F64) -> F64? {
 fn expect_formula(recipe: [Step], p: Tenths, q: Tenths) {
   expected = chance_of(recipe, F64(p) / 10.0, F64(q) / 10.0) else return
   coin = coin_of(recipe) else panic("a coin that has a chance was refused")
-  found = bounds(coin, name => if name == "p" { p } else { q }, bits: 28, max_draws: 400)
-  low = F64(Int(found.low)) / F64(Int(found.whole))
-  high = F64(Int(found.high)) / F64(Int(found.whole))
-  expect low - 1e-12 <= expected <= high + 1e-12
-
-  // A ratio of two tiny chances can take billions of draws, so its bounds may still be wide.
-  has_ratio = recipe.any(step => step is :against(_) | :scale_odds(_) | :odds_ratio)
-  expect has_ratio or high - low < 0.01
+  found = solve(coin, name => if name == "p" { p } else { q }, width: 1e-6)
+  expect found.low - 1e-12 <= expected <= found.high + 1e-12
+  expect found.high - found.low < 1e-6
 }
 
 test "a composed coin has the chance that its formula gives" (
@@ -122,6 +118,11 @@ test "so does a coin that nests one kind of step in itself" {
   set_time_limit(120s)
   step = each(Step.exp_minus(5), :against(5), :odds_ratio, :hump(6), :bernstein(1, 5, 2))
   expect_formula([step, step, step], 3, 8)
+}
+
+test "so does a ratio of two tiny chances" {
+  step = each(Step.against(1), :odds_ratio)
+  expect_formula([:power(3), :power(3), :swap, :power(3), :power(3), step], 1, 2)
 }
 
 // Answers at random, and keeps its own record of what it was asked.
