@@ -3,11 +3,17 @@
 import random
 import ./bounds { Tenths }
 import ./coins { Budget, Coin, Fraction, Request }
+import ./polynomial { Polynomial }
 import ./solve { solve }
 
 type Source = p | q
 type Sixths = Int where 0 <= it <= 6
 type Exponent = Int where 0 <= it <= 3
+type Coefficients = List<Sixths> where 1 <= it.size <= 6
+
+// Each part's weight is its share of their total.
+type Parts = List<(Sixths, Operand)> where it.size <= 7 and it.any(part => part.0 > 0)
+type Operand = first | second | not_second
 
 // A recipe works on two coins, which start as p and q. `source` and `constant` replace the second,
 // `swap` exchanges them, and every other step makes a new first coin from them.
@@ -20,11 +26,13 @@ type Step =
   | power(Exponent)
   | choose(Source)
   | mixture(Sixths)
+  | wide_mixture(Parts)
   | against(Sixths)
   | scale_odds(Sixths)
   | odds_ratio
   | exp_minus(Sixths)
-  | bernstein(Sixths, Sixths, Sixths)
+  | bernstein(Coefficients)
+  | polynomial(Coefficients)
   | hump(Sixths)
 
 // The states to explore multiply with each level of nesting.
@@ -56,11 +64,17 @@ fn combined(step: Step, a: Coin, b: Coin) -> Coin {
     :power(n) => a.power(n)
     :choose(source) => a.choose(b, coins.source(source.name))
     :mixture(n) => coins.mixture([(sixths(n), a), (sixths(6 - n), b)])
+    :wide_mixture(parts) => {
+      total = parts.sum(part => part.0)
+      operands = [a, b, b.complement()]
+      coins.mixture(parts.map(((n, part)) => (coins.fraction(n, total), operands[Int(part)])))
+    }
     :against(n) => a.against(b, weight: sixths(2 * n))
     :scale_odds(n) => a.scale_odds(sixths(2 * n))
     :odds_ratio => a.odds_ratio(b)
     :exp_minus(n) => a.exp_minus(sixths(2 * n))
-    :bernstein(x, y, z) => a.bernstein([sixths(x), sixths(y), sixths(z)])
+    :bernstein(ns) => a.bernstein(ns.map(n => sixths(n)))
+    :polynomial(ns) => a.polynomial(expanded(ns.map(n => Int(n))).map(n => sixths(n)))
     :hump(n) => a.polynomial([sixths(0), sixths(3 * n), sixths(-3 * n)])
   }
 }
@@ -78,18 +92,51 @@ fn chance_of(recipe: [Step], p: F64, q: F64) -> F64? {
       :power(n) => a = a.powi(n)
       :choose(source) => a = a * b + (1.0 - a) * if source == :p { p } else { q }
       :mixture(n) => a = (F64(n) * a + F64(6 - n) * b) / 6.0
+      :wide_mixture(parts) => {
+        operands = [a, b, 1.0 - b]
+        var sum = 0.0
+        for (n, part) in parts { sum += F64(n) * operands[Int(part)] }
+        a = sum / F64(parts.sum(part => part.0))
+      }
       :against(n) => a = try share(F64(n) * a, 3.0 * b)
       :scale_odds(n) => a = try share(F64(n) * a, 3.0 * (1.0 - a))
       :odds_ratio => a = try share(a * (1.0 - b), (1.0 - a) * b)
       :exp_minus(n) => a = (-F64(n) / 3.0 * a).exp()
-      :bernstein(x, y, z) => {
-        a = (F64(x) * (1.0 - a) * (1.0 - a) + F64(y) * 2.0 * a * (1.0 - a) + F64(z) * a * a) / 6.0
-      }
+      :bernstein(ns) | :polynomial(ns) => a = bernstein_at(ns.map(n => Int(n)), a) / 6.0
       :hump(n) => a = F64(n) / 2.0 * a * (1.0 - a)
     }
   }
 
   a
+}
+
+fn binomial(n: Int, k: Int) -> Int {
+  var ways = 1
+  for i in 0..k { ways = ways * (n - i) / (i + 1) }
+  ways
+}
+
+fn bernstein_at(coefficients: [Int], p: F64) -> F64 {
+  n = coefficients.size - 1
+  var sum = 0.0
+  for k, b in coefficients {
+    sum += F64(b * binomial(n, k)) * p.powi(k) * (1.0 - p).powi(n - k)
+  }
+
+  sum
+}
+
+// Multiplies a Bernstein form out, and returns its ordinary coefficients.
+fn expanded(coefficients: [Int]) -> List<Int> {
+  n = coefficients.size - 1
+  var terms = List.filled(n + 1, 0)
+  for k, b in coefficients {
+    for i in 0..=n - k {
+      terms[k + i] += b * binomial(n, k) * binomial(n - k, i) * (-1).pow(i)
+    }
+  }
+
+  terms
 }
 
 // The model's own rounding can leave a trace where the true sum is 0.
@@ -100,6 +147,10 @@ fn share(x: F64, y: F64) -> F64? {
 fn expect_formula(recipe: [Step], p: Tenths, q: Tenths) {
   expected = chance_of(recipe, F64(p) / 10.0, F64(q) / 10.0) else return
   coin = coin_of(recipe) else panic("a coin that has a chance was refused")
+  expect_chance(coin, expected, p, q)
+}
+
+fn expect_chance(coin: Coin, expected: F64, p: Tenths, q: Tenths) {
   found = solve(coin, name => if name == "p" { p } else { q }, width: 1e-6)
   expect found.low - 1e-12 <= expected <= found.high + 1e-12
   expect found.high - found.low < 1e-6
@@ -116,13 +167,43 @@ test "a composed coin has the chance that its formula gives" (
 
 test "so does a coin that nests one kind of step in itself" {
   set_time_limit(120s)
-  step = each(Step.exp_minus(5), :against(5), :odds_ratio, :hump(6), :bernstein(1, 5, 2))
+  step = each(Step.exp_minus(5), :against(5), :odds_ratio, :hump(6), :bernstein([1, 5, 2]))
   expect_formula([step, step, step], 3, 8)
 }
 
 test "so does a ratio of two tiny chances" {
   step = each(Step.against(1), :odds_ratio)
   expect_formula([:power(3), :power(3), :swap, :power(3), :power(3), step], 1, 2)
+}
+
+test "so does a mixture of many parts" (parts: Parts, p: Tenths, q: Tenths) {
+  expect_formula([:wide_mixture(parts)], p, q)
+}
+
+// These may be outside 0 to 1, so the polynomial may need a higher degree, or be unsuitable.
+type Overshoot = Int where -3 <= it <= 9
+type Overshoots = List<Overshoot> where it.size <= 5
+
+test "any polynomial either has its chance, or is refused for the right reason" (
+  first: Sixths,
+  middle: Overshoots,
+  last: Sixths,
+  p: Tenths,
+) {
+  set_time_limit(120s)
+  form = [Int(first)] + middle.map(n => Int(n)) + [Int(last)]
+  inside = List.filled_by(599, i => bernstein_at(form, F64(i + 1) / 600.0) / 6.0)
+  leaves = inside.any(value => value < -1e-12 or value > 1.0 + 1e-12)
+  coefficients = expanded(form).map(n => sixths(n))
+  coin = coins.source("p").polynomial(coefficients) catch coins.Refusal(refusal) {
+    expect refusal == if leaves { :leaves_range } else { :touches_certainty }
+    expect leaves or inside.any(value => value < 1e-5 or value > 1.0 - 1e-5)
+    expect Polynomial.new(coefficients).as_chances(max_degree: 300) is none
+    return
+  }
+
+  expect not leaves
+  expect_chance(coin, bernstein_at(form, F64(p) / 10.0) / 6.0, p, 0)
 }
 
 // Answers at random, and keeps its own record of what it was asked.

@@ -73,16 +73,18 @@ fn eliminate(edit rows: List<Row>) {
 }
 
 // Follows rarer and rarer states until the bounds are within `width`, or gives up and returns wider
-// ones.
+// ones. A state can be likely though each path to it is very rare, as after hundreds of tosses of a
+// polynomial's coin, so the cutoff falls faster each time.
 pub fn solve(coin: Coin, tenths_of: fn(Str) -> Tenths, width: F64) -> Solution {
-  var cutoff = width / 1000.0
+  var cutoff = width / 1000.0, step = 100.0
   loop {
     var rows = rows_of(coin, tenths_of, cutoff)
     eliminate(edit rows)
     low = rows[3].get(heads) else 0.0
     gap = rows[3].get(unknown) else 0.0
-    if gap < width or cutoff < 1e-30 { return Solution { low, high: low + gap } }
-    cutoff /= 100.0
+    if gap < width or cutoff == 0.0 { return Solution { low, high: low + gap } }
+    cutoff /= step
+    step *= step
   }
 }
 
