@@ -179,6 +179,13 @@ pub fn Coin.start(self) -> Run { runs.start(Machine.new(@plan)) }
 
 // Tosses this coin once, with no budget, and calls `draw` for each flip or fair bit that it needs.
 pub fn Coin.toss<E>(self, draw: fn(Request) -> Bool fails E) -> Outcome fails E {
+  // It finishes one fresh run, so it never picks among outcomes.
+  claim runs.Run.finish.calls.size == 1
+  claim before runs.Run.finish(run, _) { identical(run.machine, @start().machine) }
+  claim if succeeds {
+    last runs.Run.finish returned outcome and identical(outcome, result)
+  }
+
   var run = @start()
   run.finish(draw)
 }

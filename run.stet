@@ -5,13 +5,27 @@ import ./machine { Machine, Request }
 // The draws that were supplied. A source that was never flipped has no entry.
 pub data Cost { flips: Map<Text, Int> = Map(), fair_bits: Int = 0 }
 
-pub fn Cost.flips_of(self, source: Str) -> Int { @flips.get(source) else 0 }
+pub fn Cost.flips_of(self, source: Str) -> Int {
+  claim result == if @flips.has(source) { @flips[source] } else { 0 }
+
+  @flips.get(source) else 0
+}
 
 pub fn Cost.total_flips(self) -> Int { @flips.values().sum() }
 
 // Adds another cost to this one, to keep a total over many tosses.
 pub fn Cost.add(edit self, other: Cost) {
-  for name, flips in other.flips { @flips.get_or_insert(name, 0) += flips }
+  claim every kind: Request { @of(kind) == (old self).of(kind) + other.of(kind) }
+
+  for name, flips in other.flips {
+    invariant every source: Text {
+      added = if _rest.has(source) { 0 } else { other.flips_of(source) }
+      @flips_of(source) == (old self).flips_of(source) + added
+    }
+
+    @flips.get_or_insert(name, 0) += flips
+  }
+
   @fair_bits += other.fair_bits
 }
 
@@ -64,12 +78,15 @@ pub type Run { internal machine: Machine, pub readonly cost: Cost }
 
 internal fn start(take machine: Machine) -> Run {
   claim result.cost.flips.size == 0 and result.cost.fair_bits == 0
+  claim identical(result.machine, machine)
 
   Run { machine, cost: Cost {} }
 }
 
 // Returns the draw that the run needs next, or its outcome.
 pub fn Run.status(self) -> Status {
+  claim if result is :landed(outcome) { identical(outcome.cost, @cost) }
+
   match @machine.position {
     :flipping(name) => :needs(:flip(name))
     :comparing(_) => :needs(:fair_bit)
@@ -123,6 +140,10 @@ pub fn Run.resume<E>(edit self, edit budget: Budget, draw: fn(Request) -> Bool f
 
 // Calls `draw` for each request until the run lands, however long that takes.
 pub fn Run.finish<E>(edit self, draw: fn(Request) -> Bool fails E) -> Outcome fails E {
+  claim if succeeds {
+    identical(@status(), :landed(result)) and identical(result.cost, @cost)
+  }
+
   loop {
     match @status() {
       :needs(request) => @accept(request, draw(request))
@@ -140,7 +161,8 @@ fn Run.accept(edit self, request: Request, draw: Bool) {
 
 spec fn Run.needs(self, request: Request) -> Bool { @status() is :needs(next) and next == request }
 
-spec fn Cost.of(self, request: Request) -> Int {
+// How many draws of this kind were supplied.
+internal spec fn Cost.of(self, request: Request) -> Int {
   match request {
     :flip(name) => @flips_of(name)
     :fair_bit => @fair_bits
