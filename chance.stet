@@ -2,15 +2,23 @@
 
 import big { Integer, Nat }
 import ./fraction { Fraction }
+import ./rational { Rational, certainty, mix, ratio }
 
 // The chance of heads is `heads` out of `total`.
 pub type Chance { pub readonly heads: Nat, pub readonly total: Nat }
   claim @total.value() > 0 and @heads.value() <= @total.value()
 
+pub spec fn Chance.value(self) -> Rational {
+  claim result.is_chance() by { rational.ratio_is_chance(@heads.value(), @total.value()) }
+
+  ratio(@heads.value(), @total.value())
+}
+
 // Returns none for a fraction outside 0 to 1.
 pub fn Chance.of(value: Fraction) -> Chance? {
   claim (result is not none) == value.is_chance()
   claim if result is some(chance) { value.is_ratio(chance.heads.value(), chance.total.value()) }
+  claim if result is some(chance) { chance.value() == value.value() }
 
   if value.numerator.compare(Integer.from_int(0)) < 0 { return none }
   if value.numerator.compare(value.denominator) > 0 { return none }
@@ -34,6 +42,10 @@ pub fn Chance.from_odds(heads: Nat, tails: Nat) -> Chance {
 pub fn Chance.certain_side(self) -> Bool? {
   claim (result == true) == (@heads.value() == @total.value())
   claim (result == false) == (@heads.value() == 0)
+  claim if result is some(side) { @value() == certainty(side) } by {
+    rational.same_ratio(@heads.value(), @total.value(), 0, 1)
+    rational.same_ratio(@heads.value(), @total.value(), 1, 1)
+  }
 
   if @heads.is_zero() { false } else if @heads.compare(@total) == 0 { true } else { none }
 }
@@ -60,6 +72,16 @@ pub proof fn a_fair_bit_keeps_the_chance(chance: Chance) {
 
   claim low.total.value() == chance.total.value() and high.total.value() == chance.total.value()
   claim low.heads.value() + high.heads.value() == 2 * chance.heads.value()
+  claim chance.value() == mix(ratio(1, 2), high.value(), low.value())
+
+  total = chance.total.value()
+  rational.mix_of_ratios(1, 2, high.heads.value(), total, low.heads.value(), total)
+  rational.same_ratio(
+    chance.heads.value(),
+    total,
+    high.heads.value() * total + low.heads.value() * total,
+    2 * total * total,
+  )
 }
 
 // So a known chance takes at most two bits on average, however long its numbers are.

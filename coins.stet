@@ -11,6 +11,7 @@ import ./fraction as fractions { Scaled }
 import ./machine { Machine }
 import ./plan as plans { Plan, Race, Share }
 import ./polynomial { Polynomial }
+import ./rational
 import ./run as runs
 
 pub type Fraction = fractions.Fraction
@@ -22,6 +23,9 @@ pub type Outcome = runs.Outcome
 pub type Cost = runs.Cost
 pub type Budget = runs.Budget
 pub type NotRequested = runs.NotRequested
+
+// This is for claims alone.
+pub type Rational = rational.Rational
 
 // A description of a coin. It never changes, and is cheap to copy. If it's used twice in a larger
 // coin, each use is a separate, independent toss.

@@ -1,6 +1,7 @@
 // Exact fractions of any size, which are what every coefficient is given as.
 
 import big { Integer }
+import ./rational { Rational, ratio }
 
 // A fraction is kept in lowest terms, so `==` compares values.
 pub type Fraction { pub readonly numerator: Integer, pub readonly denominator: Integer }
@@ -79,3 +80,5 @@ pub spec fn Fraction.is_ratio(self, numerator: Int, denominator: Int) -> Bool {
 }
 
 pub spec fn Fraction.is_chance(self) -> Bool { 0 <= @numerator.value() <= @denominator.value() }
+
+pub spec fn Fraction.value(self) -> Rational { ratio(@numerator.value(), @denominator.value()) }

@@ -1,0 +1,198 @@
+part of rational
+
+// Euclid's method, which finds the number's continued fraction and then multiplies it out.
+spec fn lowest_terms(n: Int, d: Int) -> (Int, Int) {
+  require d > 0
+  decreases d
+  claim result.1 > 0 and result.0 * d == n * result.1
+
+  if n.floor_mod(d) == 0 { return (n.floor_div(d), 1) }
+  (a, b) = lowest_terms(d, n.floor_mod(d))
+  (n.floor_div(d) * a + b, a)
+}
+
+proof fn lowest_terms_ignore_a_factor(n: Int, d: Int, k: Int) {
+  require d > 0, k > 0
+  decreases d
+  claim lowest_terms(k * n, k * d) == lowest_terms(n, d)
+
+  q = n.floor_div(d)
+  r = n.floor_mod(d)
+  prove k * n == q * (k * d) + k * r and 0 <= k * r < k * d
+  prove (k * n).floor_div(k * d) == q
+  prove (k * n).floor_mod(k * d) == k * r
+  if r != 0 { lowest_terms_ignore_a_factor(d, r, k) }
+}
+
+proof fn lowest_terms_go_by_value(a: Int, b: Int, c: Int, d: Int) {
+  require b > 0, d > 0, a * d == c * b
+  claim lowest_terms(a, b) == lowest_terms(c, d)
+
+  lowest_terms_ignore_a_factor(a, b, d)
+  lowest_terms_ignore_a_factor(c, d, b)
+}
+
+pub proof fn same_ratio(a: Int, b: Int, c: Int, d: Int) {
+  require b > 0, d > 0
+  claim (ratio(a, b) == ratio(c, d)) == (a * d == c * b)
+
+  if a * d == c * b { lowest_terms_go_by_value(a, b, c, d) }
+  unfold ratio(a, b)
+  unfold ratio(c, d)
+}
+
+pub proof fn is_its_ratio(x: Rational) { claim x == ratio(x.numerator, x.denominator) }
+
+pub proof fn plus_of_ratios(a: Int, b: Int, c: Int, d: Int) {
+  require b > 0, d > 0
+  claim ratio(a, b).plus(ratio(c, d)) == ratio(a * d + c * b, b * d)
+
+  x = ratio(a, b)
+  y = ratio(c, d)
+  same_ratio(
+    x.numerator * y.denominator + y.numerator * x.denominator,
+    x.denominator * y.denominator,
+    a * d + c * b,
+    b * d,
+  )
+}
+
+pub proof fn times_of_ratios(a: Int, b: Int, c: Int, d: Int) {
+  require b > 0, d > 0
+  claim ratio(a, b).times(ratio(c, d)) == ratio(a * c, b * d)
+
+  x = ratio(a, b)
+  y = ratio(c, d)
+  same_ratio(x.numerator * y.numerator, x.denominator * y.denominator, a * c, b * d)
+}
+
+pub proof fn complement_of_ratio(a: Int, b: Int) {
+  require b > 0
+  claim ratio(a, b).complement() == ratio(b - a, b)
+
+  x = ratio(a, b)
+  same_ratio(x.denominator - x.numerator, x.denominator, b - a, b)
+}
+
+// A number, with one way of writing it that needn't be in lowest terms. Working a formula out in
+// these turns a law about rationals into one about whole numbers, which the prover can multiply
+// out.
+spec type Written { value: Rational, top: Int, bottom: Int }
+  claim @bottom > 0 and @value == ratio(@top, @bottom)
+
+spec fn written(x: Rational) -> Written {
+  proof is_its_ratio(x)
+
+  Written { value: x, top: x.numerator, bottom: x.denominator }
+}
+
+spec fn over(top: Int, bottom: Int) -> Written {
+  require bottom > 0
+
+  Written { value: ratio(top, bottom), top, bottom }
+}
+
+spec fn Written.plus(self, other: Written) -> Written {
+  proof plus_of_ratios(@top, @bottom, other.top, other.bottom)
+
+  Written {
+    value: @value.plus(other.value),
+    top: @top * other.bottom + other.top * @bottom,
+    bottom: @bottom * other.bottom,
+  }
+}
+
+spec fn Written.times(self, other: Written) -> Written {
+  proof times_of_ratios(@top, @bottom, other.top, other.bottom)
+
+  Written {
+    value: @value.times(other.value),
+    top: @top * other.top,
+    bottom: @bottom * other.bottom,
+  }
+}
+
+spec fn Written.complement(self) -> Written {
+  proof complement_of_ratio(@top, @bottom)
+
+  Written { value: @value.complement(), top: @bottom - @top, bottom: @bottom }
+}
+
+spec fn Written.mix(self, a: Written, b: Written) -> Written {
+  proof mix_of_ratios(@top, @bottom, a.top, a.bottom, b.top, b.bottom)
+
+  Written {
+    value: mix(@value, a.value, b.value),
+    top: @top * a.top * b.bottom + (@bottom - @top) * b.top * a.bottom,
+    bottom: @bottom * a.bottom * b.bottom,
+  }
+}
+
+proof fn same_value(x: Written, y: Written) {
+  require x.top * y.bottom == y.top * x.bottom
+  claim x.value == y.value
+
+  same_ratio(x.top, x.bottom, y.top, y.bottom)
+}
+
+// This is for a law that's too large to multiply across.
+proof fn scaled(x: Written, factor: Int, y: Written) {
+  require y.top == factor * x.top, y.bottom == factor * x.bottom
+  claim x.value == y.value
+
+  same_value(x, y)
+}
+
+pub proof fn mix_of_ratios(a: Int, b: Int, c: Int, d: Int, e: Int, f: Int) {
+  require b > 0, d > 0, f > 0
+  claim mix(ratio(a, b), ratio(c, d), ratio(e, f)) == ratio(a * c * f + (b - a) * e * d, b * d * f)
+
+  same_value(
+    over(a, b).times(over(c, d)).plus(over(a, b).complement().times(over(e, f))),
+    over(a * c * f + (b - a) * e * d, b * d * f),
+  )
+}
+
+pub proof fn ratio_is_chance(n: Int, d: Int) {
+  require d > 0
+  claim ratio(n, d).is_chance() == (0 <= n <= d)
+
+  x = ratio(n, d)
+  prove (x.denominator - x.numerator) * d == (d - n) * x.denominator
+}
+
+proof fn mix_is_chance(w: Rational, a: Rational, b: Rational) {
+  require w.is_chance(), a.is_chance(), b.is_chance()
+  claim w.times(a).plus(w.complement().times(b)).is_chance()
+
+  (v, p, q) = (written(w), written(a), written(b))
+  sum = v.times(p).plus(v.complement().times(q))
+  prove 0 <= v.top * p.top <= v.top * p.bottom
+  prove 0 <= (v.bottom - v.top) * q.top <= (v.bottom - v.top) * q.bottom
+  mul_monotonic(v.top * p.top, v.top * p.bottom, v.bottom * q.bottom)
+  mul_monotonic((v.bottom - v.top) * q.top, (v.bottom - v.top) * q.bottom, v.bottom * p.bottom)
+  prove 0 <= sum.top <= sum.bottom
+  ratio_is_chance(sum.top, sum.bottom)
+}
+
+// What a mix comes to when one of its three parts is certain, or two are the same.
+pub proof fn plain_mixes(x: Rational, y: Rational) {
+  claim mix(one(), x, y) == x and mix(zero(), x, y) == y and mix(x, y, y) == y
+  claim mix(x, one(), zero()) == x and mix(x, zero(), one()) == x.complement()
+  claim mix(x, y, zero()) == x.times(y)
+
+  (a, b, heads, tails) = (written(x), written(y), over(1, 1), over(0, 1))
+  same_value(heads.mix(a, b), a)
+  same_value(tails.mix(a, b), b)
+  same_value(a.mix(b, b), b)
+  same_value(a.mix(heads, tails), a)
+  same_value(a.mix(tails, heads), a.complement())
+  same_value(a.mix(b, tails), a.times(b))
+}
+
+pub proof fn mix_of_mix(w: Rational, a: Rational, b: Rational, c: Rational, d: Rational) {
+  claim mix(mix(w, a, b), c, d) == mix(w, mix(a, c, d), mix(b, c, d))
+
+  (v, p, q, r, s) = (written(w), written(a), written(b), written(c), written(d))
+  scaled(v.mix(p, q).mix(r, s), r.bottom * s.bottom, v.mix(p.mix(r, s), q.mix(r, s)))
+}

@@ -1,0 +1,60 @@
+// Exact rational numbers, for claims to describe chances with. Nothing here is built or run.
+
+part proofs/rational
+
+// It's in lowest terms, so `==` compares values.
+pub spec type Rational { pub readonly numerator: Int, pub readonly denominator: Int }
+  claim @denominator > 0 and lowest_terms(@numerator, @denominator) == (@numerator, @denominator)
+
+pub spec fn ratio(numerator: Int, denominator: Int) -> Rational {
+  opaque
+
+  require denominator > 0
+  claim result.numerator * denominator == numerator * result.denominator
+
+  (top, bottom) = lowest_terms(numerator, denominator)
+  proof lowest_terms_go_by_value(top, bottom, numerator, denominator)
+  Rational { numerator: top, denominator: bottom }
+}
+
+pub spec fn zero() -> Rational { ratio(0, 1) }
+
+pub spec fn one() -> Rational { ratio(1, 1) }
+
+// The chance of heads of a coin that has landed on this side.
+pub spec fn certainty(is_heads: Bool) -> Rational {
+  if is_heads { one() } else { zero() }
+}
+
+pub spec fn Rational.is_chance(self) -> Bool { 0 <= @numerator <= @denominator }
+
+pub spec fn Rational.plus(self, other: Rational) -> Rational {
+  opaque
+  ratio(
+    @numerator * other.denominator + other.numerator * @denominator,
+    @denominator * other.denominator,
+  )
+}
+
+pub spec fn Rational.times(self, other: Rational) -> Rational {
+  opaque
+  ratio(@numerator * other.numerator, @denominator * other.denominator)
+}
+
+// 1 minus this number.
+pub spec fn Rational.complement(self) -> Rational {
+  opaque
+  ratio(@denominator - @numerator, @denominator)
+}
+
+// wa + (1 - w)b: the chance of something that has the chance a if a coin with the chance w lands
+// heads, and otherwise b.
+pub spec fn mix(w: Rational, a: Rational, b: Rational) -> Rational {
+  opaque
+
+  claim if w.is_chance() and a.is_chance() and b.is_chance() { result.is_chance() } by {
+    mix_is_chance(w, a, b)
+  }
+
+  w.times(a).plus(w.complement().times(b))
+}
