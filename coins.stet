@@ -7,12 +7,15 @@ pub module
 
 import big { Integer, Nat }
 import ./chance { Chance }
+import ./formula
 import ./fraction as fractions { Scaled }
 import ./machine { Machine }
 import ./plan as plans { Plan, Race, Share }
 import ./polynomial { Polynomial }
-import ./rational
+import ./rational { mix }
 import ./run as runs
+
+pub type Source = formula.Source
 
 pub type Fraction = fractions.Fraction
 pub type ZeroDenominator = fractions.ZeroDenominator
@@ -24,12 +27,16 @@ pub type Cost = runs.Cost
 pub type Budget = runs.Budget
 pub type NotRequested = runs.NotRequested
 
-// This is for claims alone.
+// These are for claims alone.
+pub type World = formula.World
 pub type Rational = rational.Rational
 
 // A description of a coin. It never changes, and is cheap to copy. If it's used twice in a larger
 // coin, each use is a separate, independent toss.
 pub type Coin { plan: Plan }
+
+// The chance of heads that a coin describes, if its sources have the chances in this world.
+pub spec fn Coin.chance(self, world: World) -> Rational { @plan.chance(world) }
 
 // Why a description isn't a coin.
 pub type Refusal =
@@ -70,26 +77,50 @@ pub fn fraction(numerator: Int, denominator: Int = 1) -> Fraction fails ZeroDeno
 }
 
 // Returns a coin whose chance is unknown. A run asks for its flips by this name.
-pub fn source(name: Str) -> Coin { Coin { plan: plans.source(name) } }
+pub fn source(name: Str) -> Coin {
+  claim every world: World { result.chance(world) == world.chance_of(name) }
+
+  Coin { plan: plans.source(name) }
+}
 
 // Returns a coin with a known chance, which is made from fair bits.
 pub fn constant(value: Fraction) -> Coin fails Refusal {
   claim fails == not value.is_chance()
+  claim if succeeds {
+    every world: World { result.chance(world) == value.value() }
+  }
 
   Coin { plan: plans.known(to_chance(value)) }
 }
 
 // 1 - p, where p is this coin's chance.
-pub fn Coin.complement(self) -> Coin { Coin { plan: plans.complement(@plan) } }
+pub fn Coin.complement(self) -> Coin {
+  claim every world: World { result.chance(world) == @chance(world).complement() }
+
+  Coin { plan: plans.complement(@plan) }
+}
 
 // pq. The other coin is only tossed if this one lands heads.
-pub fn Coin.times(self, other: Coin) -> Coin { Coin { plan: plans.both(@plan, other.plan) } }
+pub fn Coin.times(self, other: Coin) -> Coin {
+  claim every world: World {
+    result.chance(world) == @chance(world).times(other.chance(world))
+  }
+
+  Coin { plan: plans.both(@plan, other.plan) }
+}
 
 // The product of the coins' chances, or 1 if there are none. They're tossed in order, until one
 // lands tails.
 pub fn product(factors: [Coin]) -> Coin {
+  claim every world: World { result.chance(world) == product_of(factors, world) }
+
   var plan = plans.certain(true)
-  for factor in reverse factors { plan = plans.both(factor.plan, plan) }
+  for at, factor in reverse factors {
+    invariant every world: World { plan.chance(world) == product_of(factors[at..], world) }
+
+    plan = plans.both(factor.plan, plan)
+  }
+
   Coin { plan }
 }
 
@@ -100,6 +131,10 @@ pub fn Coin.power(self, exponent: Int) -> Coin fails Refusal {
 
 // pa + (1 - p)b: a mixture of two coins, whose weight p is this coin's chance.
 pub fn Coin.choose(self, if_heads: Coin, if_tails: Coin) -> Coin {
+  claim every world: World {
+    result.chance(world) == mix(@chance(world), if_heads.chance(world), if_tails.chance(world))
+  }
+
   Coin { plan: plans.branch(@plan, if_heads.plan, if_tails.plan) }
 }
 
@@ -218,4 +253,9 @@ fn to_count(exponent: Int) -> Nat fails Refusal {
   claim if succeeds { result.value() == exponent }
 
   Nat.from_u64(u64.of(exponent) else fail :negative_exponent(exponent))
+}
+
+pub spec fn product_of(factors: [Coin], world: World) -> Rational {
+  first = factors.first() else return rational.one()
+  first.chance(world).times(product_of(factors[1..], world))
 }

@@ -5,6 +5,8 @@
 
 import big { Nat }
 import ./chance { Chance }
+import ./formula { World }
+import ./rational { Rational, certainty, mix, share }
 
 // A plan's parts are shared, and not copied.
 pub type Plan = Frozen<Step>
@@ -17,6 +19,34 @@ pub type Step =
   | race(Race)
   | series(Plan)
   | count(Count)
+
+// The chance that a plan describes. The functions here claim what it is for the plans that they
+// make, and the machine claims that it keeps to it.
+pub spec fn Step.chance(self, world: World) -> Rational {
+  opaque
+
+  claim result.is_chance()
+
+  match self {
+    :certain(side) => certainty(side)
+    :source(name) => world.chance_of(name)
+    :known(chance) => chance.value()
+    :branch(selector, if_heads, if_tails) =>
+      mix(selector.chance(world), if_heads.chance(world), if_tails.chance(world))
+    :race(race) => {
+      pick = race.pick.chance(world)
+      share(
+        pick.times(race.if_heads.chance(world)),
+        pick.complement().times(race.if_tails.chance(world)),
+      )
+    }
+    :series(part) => world.exp_minus(part.chance(world))
+    :count(count) => {
+      rows = count.rows.value.map(row => row.plan.chance(world))
+      formula.bernstein(rows, count.part.chance(world))
+    }
+  }
+}
 
 // Each round tosses `pick`, and then the plan for the side that it showed. If that lands heads, the
 // race lands on the picked side, and otherwise it starts again. So if the three have the chances w,
@@ -41,16 +71,34 @@ pub fn Count.decided(self, heads: Int, tails: Int) -> Plan? {
   if row.repeats >= tosses_left { row.plan } else { none }
 }
 
-pub fn certain(is_heads: Bool) -> Plan { Frozen.of(Step.certain(is_heads)) }
+pub fn certain(is_heads: Bool) -> Plan {
+  claim every world: World { result.chance(world) == certainty(is_heads) }
 
-pub fn source(name: Str) -> Plan { Frozen.of(Step.source(name)) }
+  Frozen.of(Step.certain(is_heads))
+}
+
+pub fn source(name: Str) -> Plan {
+  claim every world: World { result.chance(world) == world.chance_of(name) }
+
+  Frozen.of(Step.source(name))
+}
 
 pub fn known(chance: Chance) -> Plan {
+  claim every world: World { result.chance(world) == chance.value() }
+
   if chance.certain_side() is some(side) { certain(side) } else { Frozen.of(Step.known(chance)) }
 }
 
 // Tosses the selector, and then lands as one of the other two does.
 pub fn branch(selector: Plan, if_heads: Plan, if_tails: Plan) -> Plan {
+  claim every world: World {
+    result.chance(world)
+      == mix(selector.chance(world), if_heads.chance(world), if_tails.chance(world))
+  } by {
+    rational.plain_mixes(if_heads.chance(world), if_tails.chance(world))
+    rational.plain_mixes(selector.chance(world), if_heads.chance(world))
+  }
+
   if certain_side(selector) is some(side) {
     return if side { if_heads } else { if_tails }
   }
@@ -59,9 +107,23 @@ pub fn branch(selector: Plan, if_heads: Plan, if_tails: Plan) -> Plan {
   Frozen.of(Step.branch(selector, if_heads, if_tails))
 }
 
-pub fn complement(plan: Plan) -> Plan { branch(plan, certain(false), certain(true)) }
+pub fn complement(plan: Plan) -> Plan {
+  claim every world: World { result.chance(world) == plan.chance(world).complement() } by {
+    rational.plain_mixes(plan.chance(world), plan.chance(world))
+  }
 
-pub fn both(first: Plan, second: Plan) -> Plan { branch(first, second, certain(false)) }
+  branch(plan, certain(false), certain(true))
+}
+
+pub fn both(first: Plan, second: Plan) -> Plan {
+  claim every world: World {
+    result.chance(world) == first.chance(world).times(second.chance(world))
+  } by {
+    rational.plain_mixes(first.chance(world), second.chance(world))
+  }
+
+  branch(first, second, certain(false))
+}
 
 // Lands heads if `count` tosses in a row do. It's built by squaring, so a huge count is still
 // small.
@@ -137,5 +199,9 @@ pub fn count(part: Plan, chances: [Chance]) -> Plan {
 }
 
 fn certain_side(plan: Plan) -> Bool? {
+  claim if result is some(side) {
+    every world: World { plan.chance(world) == certainty(side) }
+  }
+
   if plan.value is :certain(side) { side } else { none }
 }

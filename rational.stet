@@ -38,12 +38,22 @@ pub spec fn Rational.plus(self, other: Rational) -> Rational {
 
 pub spec fn Rational.times(self, other: Rational) -> Rational {
   opaque
+
+  claim if @is_chance() and other.is_chance() { result.is_chance() } by {
+    ratio_is_chance(@numerator * other.numerator, @denominator * other.denominator)
+  }
+
   ratio(@numerator * other.numerator, @denominator * other.denominator)
 }
 
 // 1 minus this number.
 pub spec fn Rational.complement(self) -> Rational {
   opaque
+
+  claim result.is_chance() == @is_chance() by {
+    ratio_is_chance(@denominator - @numerator, @denominator)
+  }
+
   ratio(@denominator - @numerator, @denominator)
 }
 
@@ -57,4 +67,22 @@ pub spec fn mix(w: Rational, a: Rational, b: Rational) -> Rational {
   }
 
   w.times(a).plus(w.complement().times(b))
+}
+
+// x / (x + y): the chance whose odds are x to y. It's taken as 0 unless x + y is positive.
+pub spec fn share(x: Rational, y: Rational) -> Rational {
+  opaque
+
+  claim if x.numerator >= 0 and y.numerator >= 0 { result.is_chance() } by {
+    ratio_is_chance(0, 1)
+    if x.numerator * y.denominator + y.numerator * x.denominator > 0 {
+      ratio_is_chance(
+        x.numerator * y.denominator,
+        x.numerator * y.denominator + y.numerator * x.denominator,
+      )
+    }
+  }
+
+  total = x.numerator * y.denominator + y.numerator * x.denominator
+  if total > 0 { ratio(x.numerator * y.denominator, total) } else { zero() }
 }

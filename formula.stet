@@ -1,0 +1,57 @@
+// The formulas that claims describe coins by. Nothing here is built or run.
+
+import ./rational { Rational, mix, one, ratio, zero }
+
+// What the package is never told. A claim about every World holds whatever the sources' chances
+// are.
+//
+// exp(-x) isn't rational, so claims use its Taylor series up to x^terms, for any number of terms
+// that's more than a run could count to.
+pub spec data World { sources: List<Source>, terms: Int } where terms > u64.max_value()
+
+pub spec data Source { name: Text, chance: Rational } where chance.is_chance()
+
+// A source that isn't listed never lands heads.
+pub spec fn World.chance_of(self, name: Text) -> Rational {
+  opaque
+
+  claim result.is_chance() by { rational.ratio_is_chance(0, 1) }
+
+  source = @sources.first_where(source => source.name == name) else return zero()
+  source.chance
+}
+
+// exp(-x), as 1 - x(1 - x/2(1 - x/3(1 - ...))).
+pub spec fn World.exp_minus(self, x: Rational) -> Rational { @bracket(x, 1) }
+
+// The part of that which starts with 1 - x/k.
+pub spec fn World.bracket(self, x: Rational, k: Int) -> Rational {
+  opaque
+
+  require k >= 1
+  decreases @terms + 1 - k
+  claim if x.is_chance() { result.is_chance() } by {
+    rational.ratio_is_chance(1, 1)
+    rational.ratio_is_chance(1, k)
+  }
+
+  if k > @terms { return one() }
+  ratio(1, k).times(x).times(@bracket(x, k + 1)).complement()
+}
+
+// The average of b[k], where k of n tosses of a coin with the chance p land heads, and b has n + 1
+// items. That's the sum of b[k] C(n, k) p^k (1 - p)^(n - k).
+pub spec fn bernstein(b: [Rational], p: Rational) -> Rational { average(b, p, 0, b.size - 1) }
+
+// The same, once some tosses have landed heads and some are left.
+pub spec fn average(b: [Rational], p: Rational, heads: Int, left: Int) -> Rational {
+  opaque
+
+  decreases left
+  claim if p.is_chance() and every value in b { value.is_chance() } { result.is_chance() } by {
+    rational.ratio_is_chance(0, 1)
+  }
+
+  if left <= 0 { return b.get(heads) else zero() }
+  mix(p, average(b, p, heads + 1, left - 1), average(b, p, heads, left - 1))
+}
