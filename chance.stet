@@ -56,6 +56,8 @@ pub fn Chance.certain_side(self) -> Bool? {
 // if that number is below the chance. Each bit picks one half of the range, and the result is the
 // part of that half that's below the chance.
 pub fn Chance.after_bit(self, bit: Bool) -> Chance {
+  claim result.value() == @value_after(bit)
+
   doubled = @heads.add(@heads)
   heads = match doubled.checked_sub(@total) {
     some(excess) => if bit { excess } else { @total }
@@ -72,16 +74,21 @@ pub proof fn a_fair_bit_keeps_the_chance(chance: Chance) {
 
   claim low.total.value() == chance.total.value() and high.total.value() == chance.total.value()
   claim low.heads.value() + high.heads.value() == 2 * chance.heads.value()
-  claim chance.value() == mix(ratio(1, 2), high.value(), low.value())
+}
 
-  total = chance.total.value()
-  rational.mix_of_ratios(1, 2, high.heads.value(), total, low.heads.value(), total)
-  rational.same_ratio(
-    chance.heads.value(),
-    total,
-    high.heads.value() * total + low.heads.value() * total,
-    2 * total * total,
-  )
+pub spec fn Chance.value_after(self, bit: Bool) -> Rational {
+  (doubled, total) = (2 * @heads.value(), @total.value())
+  ratio(if bit { max(doubled - total, 0) } else { min(doubled, total) }, total)
+}
+
+// The same rule, in the terms of the machine's proof.
+pub proof fn a_fair_bit_keeps_the_value(chance: Chance) {
+  claim chance.value() == mix(ratio(1, 2), chance.value_after(true), chance.value_after(false))
+
+  (heads, total) = (chance.heads.value(), chance.total.value())
+  (high, low) = (max(2 * heads - total, 0), min(2 * heads, total))
+  rational.mix_of_ratios(1, 2, high, total, low, total)
+  rational.same_ratio(heads, total, high * total + low * total, 2 * total * total)
 }
 
 // So a known chance takes at most two bits on average, however long its numbers are.

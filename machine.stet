@@ -1,8 +1,12 @@
 // Carries out a plan, one draw at a time. It keeps its own stack, so that it can stop at any draw
 // and a plan can be nested to any depth.
 
-import ./chance { Chance }
+part proofs/machine
+
+import ./chance as chances { Chance }
+import ./formula { World }
 import ./plan as plans { Count, Plan, Race }
+import ./rational { Rational, certainty, mix, ratio }
 
 // A draw that a run needs: a fresh flip of the source with this name, or a fresh fair bit.
 pub type Request = flip(Text) | fair_bit
@@ -26,7 +30,24 @@ type Move = toss(Plan) | report(Bool)
 
 pub type Machine { pub readonly position: Position, frames: List<Frame> }
 
+// The chance that the machine will land heads.
+pub spec fn Machine.chance(self, world: World) -> Rational { chance_at(@frames, @position, world) }
+
+// The chance that the draw it's waiting for is heads.
+pub spec fn Position.chance_of_draw(self, world: World) -> Rational {
+  if self is :flipping(name) { world.chance_of(name) } else { ratio(1, 2) }
+}
+
+// The chance that's left once that draw is known.
+pub spec fn Machine.chance_after(self, draw: Bool, world: World) -> Rational {
+  left = if @position is :comparing(chance) { chance.value_after(draw) } else { certainty(draw) }
+
+  through(@frames, left, world)
+}
+
 pub fn Machine.new(plan: Plan) -> Machine {
+  claim every world: World { result.chance(world) == plan.chance(world) }
+
   var frames = List<Frame>()
   position = advance(edit frames, :toss(plan))
   Machine { position, frames }
@@ -34,6 +55,8 @@ pub fn Machine.new(plan: Plan) -> Machine {
 
 // Takes the draw that the machine is waiting for, and goes on until it needs another or lands.
 pub fn Machine.feed(edit self, draw: Bool) {
+  claim every world: World { @chance(world) == (old self).chance_after(draw, world) }
+
   @position = match @position {
     :flipping(_) => advance(edit @frames, :report(draw))
     :comparing(chance) => {
@@ -48,8 +71,21 @@ pub fn Machine.feed(edit self, draw: Bool) {
 }
 
 fn advance(edit frames: List<Frame>, take first: Move) -> Position {
+  claim every world: World {
+    chance_at(frames, result, world) == chance_of(old frames, first, world)
+  }
+
+  spec start = first
   var move = first
   loop {
+    invariant every world: World {
+      chance_of(frames, move, world) == chance_of(old frames, start, world)
+    }
+
+    proof if move is :toss(plan) {
+      prove every world: World { starts_well(plan, world) } by { a_plan_starts_well(plan, world) }
+    }
+
     move = match take move {
       :toss(plan) => match plan.value {
         :certain(side) => :report(side)
@@ -63,6 +99,12 @@ fn advance(edit frames: List<Frame>, take first: Move) -> Position {
       }
       :report(side) => {
         frame = frames.pop() else return :landed(side)
+        prove every world: World {
+          frame.mixed(certainty(side), world) == frame.chance(side, world)
+        } by {
+          rational.plain_mixes(frame.chance(true, world), frame.chance(false, world))
+        }
+
         continue_frame(edit frames, frame, side)
       }
     }
@@ -70,6 +112,12 @@ fn advance(edit frames: List<Frame>, take first: Move) -> Position {
 }
 
 fn continue_frame(edit frames: List<Frame>, take frame: Frame, is_heads: Bool) -> Move {
+  claim every world: World {
+    chance_of(frames, result, world) == through(old frames, frame.chance(is_heads, world), world)
+  } by {
+    frame_goes_on(frame, is_heads, world)
+  }
+
   match take frame {
     :branching(if_heads, if_tails) => :toss(if is_heads { if_heads } else { if_tails })
     :picking(race) => call(edit frames, race.entrant(is_heads), :trying(race, is_heads))
@@ -91,6 +139,35 @@ fn continue_frame(edit frames: List<Frame>, take frame: Frame, is_heads: Bool) -
 
 // Tosses a part, and leaves a frame to wait for it.
 fn call(edit frames: List<Frame>, part: Plan, take frame: Frame) -> Move {
+  claim every world: World {
+    chance_of(frames, result, world)
+      == through(old frames, frame.mixed(part.chance(world), world), world)
+  }
+
   frames.push(frame)
   :toss(part)
+}
+
+pub proof fn a_draw_keeps_the_chance(machine: Machine, world: World) {
+  require machine.position is not :landed(_)
+  claim machine.chance(world) == mix(
+    machine.position.chance_of_draw(world),
+    machine.chance_after(true, world),
+    machine.chance_after(false, world),
+  )
+
+  if machine.position is :comparing(chance) {
+    chances.a_fair_bit_keeps_the_value(chance)
+    through_a_mix(
+      machine.frames,
+      ratio(1, 2),
+      chance.value_after(true),
+      chance.value_after(false),
+      world,
+    )
+  } else {
+    draw = machine.position.chance_of_draw(world)
+    rational.plain_mixes(draw, draw)
+    through_a_mix(machine.frames, draw, certainty(true), certainty(false), world)
+  }
 }

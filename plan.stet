@@ -3,10 +3,12 @@
 // Plans are only made by the functions here, which replace any that needs no randomness with
 // `certain`. So every other plan draws at least once, and a budget of draws can always stop a run.
 
+part proofs/plan
+
 import big { Nat }
 import ./chance { Chance }
 import ./formula { World }
-import ./rational { Rational, certainty, mix, share }
+import ./rational { Rational, certainty, mix, ratio, share }
 
 // A plan's parts are shared, and not copied.
 pub type Plan = Frozen<Step>
@@ -33,18 +35,9 @@ pub spec fn Step.chance(self, world: World) -> Rational {
     :known(chance) => chance.value()
     :branch(selector, if_heads, if_tails) =>
       mix(selector.chance(world), if_heads.chance(world), if_tails.chance(world))
-    :race(race) => {
-      pick = race.pick.chance(world)
-      share(
-        pick.times(race.if_heads.chance(world)),
-        pick.complement().times(race.if_tails.chance(world)),
-      )
-    }
+    :race(race) => race.chance(world)
     :series(part) => world.exp_minus(part.chance(world))
-    :count(count) => {
-      rows = count.rows.value.map(row => row.plan.chance(world))
-      formula.bernstein(rows, count.part.chance(world))
-    }
+    :count(count) => formula.bernstein(count.chances(world), count.part.chance(world))
   }
 }
 
@@ -53,19 +46,62 @@ pub spec fn Step.chance(self, world: World) -> Rational {
 // p and q, the odds of heads are wp to (1 - w)q.
 pub data Race { pick: Plan, if_heads: Plan, if_tails: Plan }
 
+pub spec fn Race.chance(self, world: World) -> Rational {
+  claim result.is_chance()
+
+  pick = @pick.chance(world)
+  share(pick.times(@if_heads.chance(world)), pick.complement().times(@if_tails.chance(world)))
+}
+
 pub fn Race.entrant(self, side: Bool) -> Plan {
   if side { @if_heads } else { @if_tails }
 }
 
 // Tosses `part` once for each row but the first, and then goes on to the row for the number of
 // heads.
-pub data Count { part: Plan, rows: Frozen<List<Row>> }
+pub type Count { pub readonly part: Plan, rows: Frozen<List<Row>> }
+  claim @rows.value.size >= 2 and has_true_repeats(@rows.value)
+
+pub spec fn Count.chances(self, world: World) -> [Rational] {
+  claim every value in result { value.is_chance() }
+
+  @rows.value.map(row => row.plan.chance(world))
+}
+
+// The chance of heads that's left once some of the tosses have landed.
+pub spec fn Count.chance_after(self, heads: Int, tails: Int, world: World) -> Rational {
+  formula.average(@chances(world), @part.chance(world), heads, @rows.value.size - 1 - heads - tails)
+}
 
 // `repeats` is how many of the rows that come straight after this one are the same as it.
 pub data Row { plan: Plan, repeats: Int }
 
+spec fn has_true_repeats(rows: [Row]) -> Bool {
+  every k, row in rows {
+    row.repeats == 0
+      or (row.repeats > 0
+        and k + 1 < rows.size
+        and rows[k + 1].repeats == row.repeats - 1
+        and identical(rows[k + 1].plan, row.plan))
+  }
+}
+
 // Returns the plan to go on to, if it's the same however the remaining tosses land.
 pub fn Count.decided(self, heads: Int, tails: Int) -> Plan? {
+  claim if result is some(plan) {
+    every world: World { plan.chance(world) == @chance_after(heads, tails, world) }
+  } by {
+    repeats_decide(
+      @rows.value,
+      @part.chance(world),
+      heads,
+      @rows.value.size - 1 - heads - tails,
+      world,
+    )
+  }
+
+  claim if result is none { heads + tails < @rows.value.size - 1 }
+
   tosses_left = @rows.value.size - 1 - heads - tails
   row = @rows.value[heads]
   if row.repeats >= tosses_left { row.plan } else { none }
@@ -176,6 +212,10 @@ pub fn series(plan: Plan) -> Plan {
 
 // Trial k of a series. The fair bits come first, since they may save a flip.
 pub fn trial(plan: Plan, k: u64) -> Plan {
+  claim every world: World {
+    result.chance(world) == ratio(1, k).times(plan.chance(world))
+  }
+
   both(known(Chance.out_of(Nat.from_u64(1), Nat.from_u64(k))), plan)
 }
 
@@ -191,11 +231,15 @@ pub fn count(part: Plan, chances: [Chance]) -> Plan {
 
   var rows = chances.map(chance => Row { plan: known(chance), repeats: 0 })
   for k in reverse 0..last {
+    invariant has_true_repeats(rows)
+    invariant every j in 0..k { rows[j].repeats == 0 }
+    invariant every j, row in rows { identical(row.plan, known(chances[j])) }
+
     if chances[k] == chances[k + 1] { rows[k].repeats = rows[k + 1].repeats + 1 }
   }
 
-  whole = Count { part, rows: Frozen.of(rows) }
-  whole.decided(0, 0) else Frozen.of(Step.count(whole))
+  if rows[0].repeats == last { return rows[0].plan }
+  Frozen.of(Step.count(Count { part, rows: Frozen.of(rows) }))
 }
 
 fn certain_side(plan: Plan) -> Bool? {

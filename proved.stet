@@ -1,10 +1,49 @@
 // Rules about several calls together. This file is only here for its proofs, and the package's
 // users can't import it.
-//
-// A function that takes a closure is only proved for the closures that it's given. So these give it
-// one that may answer anything, or fail at any call.
 
-import ./coins { Budget, Coin, NotRequested, Outcome, Request, Run }
+import ./coins { Budget, Coin, NotRequested, Outcome, Request, Run, World }
+import ./machine
+import ./rational { Rational, certainty, mix, ratio }
+
+// A run's chance starts as its coin's, no draw changes it on average, and it ends as 1 for heads or
+// 0 for tails. So a run that's sure to land, lands heads with just its coin's chance.
+
+pub fn a_run_starts_with_its_coins_chance(coin: Coin) -> Run {
+  claim every world: World { result.chance(world) == coin.chance(world) }
+
+  coin.start()
+}
+
+spec fn chance_of_heads(request: Request, world: World) -> Rational {
+  match request {
+    :flip(name) => world.chance_of(name)
+    :fair_bit => ratio(1, 2)
+  }
+}
+
+pub fn a_draw_keeps_the_chance(run: Run, request: Request) -> (Run, Run) fails NotRequested {
+  claim succeeds == (run.status() == :needs(request))
+  claim if succeeds {
+    every world: World {
+      run.chance(world)
+        == mix(chance_of_heads(request, world), result.0.chance(world), result.1.chance(world))
+    }
+  } by {
+    machine.a_draw_keeps_the_chance(run.machine, world)
+  }
+
+  var after_heads = copy run, after_tails = copy run
+  after_heads.answer(request, true)
+  after_tails.answer(request, false)
+  (after_heads, after_tails)
+}
+
+pub proof fn a_run_ends_as_its_outcome(run: Run, world: World) {
+  claim if run.status() is :landed(outcome) { run.chance(world) == certainty(outcome.is_heads) }
+}
+
+// A function that takes a closure is only proved for the closures that it's given. So the rest give
+// it one that may answer anything, or fail at any call.
 
 // Stands for a caller's `draw`. It returns none to fail.
 pub port Supplier {

@@ -1,6 +1,8 @@
 // One toss of a coin, as its caller sees it: what it asks for, and what it has cost.
 
+import ./formula { World }
 import ./machine { Machine, Request }
+import ./rational { Rational }
 
 // The draws that were supplied. A source that was never flipped has no entry.
 pub data Cost { flips: Map<Text, Int> = Map(), fair_bits: Int = 0 }
@@ -75,6 +77,9 @@ pub NotRequested is Shown {
 }
 
 pub type Run { internal machine: Machine, pub readonly cost: Cost }
+
+// The chance that the run will land heads. proved.stet has the rules that make it so.
+pub spec fn Run.chance(self, world: World) -> Rational { @machine.chance(world) }
 
 internal fn start(take machine: Machine) -> Run {
   claim result.cost.flips.size == 0 and result.cost.fair_bits == 0

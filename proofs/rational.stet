@@ -196,3 +196,77 @@ pub proof fn mix_of_mix(w: Rational, a: Rational, b: Rational, c: Rational, d: R
   (v, p, q, r, s) = (written(w), written(a), written(b), written(c), written(d))
   scaled(v.mix(p, q).mix(r, s), r.bottom * s.bottom, v.mix(p.mix(r, s), q.mix(r, s)))
 }
+
+// A round that ends a race with the chances x for heads and y for tails, and otherwise starts it
+// again, leaves it the chance x / (x + y).
+pub proof fn a_round_keeps_the_share(w: Rational, p: Rational, q: Rational) {
+  require w.is_chance(), p.is_chance(), q.is_chance()
+
+  spec whole = share(w.times(p), w.complement().times(q))
+  claim whole == mix(w, mix(p, one(), whole), mix(q, zero(), whole))
+
+  (v, a, b) = (written(w), written(p), written(q))
+  (x, y) = (v.times(a), v.complement().times(b))
+  heads = v.top * a.top * b.bottom
+  tails = (v.bottom - v.top) * b.top * a.bottom
+  prove heads >= 0 and tails >= 0
+  share_of_written(x, y, heads, tails, v.bottom * a.bottom * b.bottom)
+  r = if heads + tails > 0 { over(heads, heads + tails) } else { over(0, 1) }
+  round_keeps(v, a, b, r, heads, tails)
+}
+
+proof fn round_keeps(v: Written, a: Written, b: Written, r: Written, heads: Int, tails: Int) {
+  require heads == v.top * a.top * b.bottom, tails == (v.bottom - v.top) * b.top * a.bottom
+  require r.top * (heads + tails) == heads * r.bottom
+  claim r.value == mix(v.value, mix(a.value, one(), r.value), mix(b.value, zero(), r.value))
+
+  next = v.mix(a.mix(over(1, 1), r), b.mix(over(0, 1), r))
+  whole = v.bottom * a.bottom * b.bottom
+  prove next.top == r.bottom * (heads * r.bottom + r.top * (whole - heads - tails))
+  scaled(r, whole * r.bottom, next)
+}
+
+proof fn share_of_written(x: Written, y: Written, a: Int, b: Int, d: Int) {
+  require d > 0, x.top * d == a * x.bottom, y.top * d == b * y.bottom
+  claim share(x.value, y.value) == if a + b > 0 { ratio(a, a + b) } else { zero() }
+
+  same_value(x, over(a, d))
+  same_value(y, over(b, d))
+  share_of_ratios(a, b, d)
+}
+
+pub proof fn share_of_ratios(a: Int, b: Int, d: Int) {
+  require d > 0
+  claim share(ratio(a, d), ratio(b, d)) == if a + b > 0 { ratio(a, a + b) } else { zero() }
+
+  (x, y) = (ratio(a, d), ratio(b, d))
+  heads = x.numerator * y.denominator
+  total = heads + y.numerator * x.denominator
+  scale = x.denominator * y.denominator
+  prove heads * d == a * scale and total * d == (a + b) * scale
+  prove (total > 0) == (a + b > 0)
+  if total > 0 {
+    prove heads * (a + b) * d == a * total * d
+    same_ratio(heads, total, a, a + b)
+  }
+}
+
+// A trial that succeeds with the chance y, in a series whose next bracket is x.
+pub proof fn trial_mixes(y: Rational, x: Rational) {
+  claim y.times(x).complement() == mix(y, x.complement(), one())
+  claim y.times(x).complement().complement() == mix(y, x, zero())
+
+  (a, b) = (written(y), written(x))
+  same_value(a.times(b).complement(), a.mix(b.complement(), over(1, 1)))
+  same_value(a.times(b).complement().complement(), a.mix(b, over(0, 1)))
+}
+
+pub proof fn plain_products(x: Rational) {
+  claim one().times(x) == x and x.times(one()) == x
+  claim zero().times(x) == zero() and x.times(zero()) == zero()
+
+  same_value(over(1, 1).times(written(x)), written(x))
+  same_value(written(x).times(over(1, 1)), written(x))
+  same_value(over(0, 1).times(written(x)), over(0, 1))
+  same_value(written(x).times(over(0, 1)), over(0, 1))
+}
