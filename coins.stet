@@ -12,7 +12,7 @@ import ./fraction as fractions { Scaled }
 import ./machine { Machine }
 import ./plan as plans { Plan, Race, Share }
 import ./polynomial { Polynomial }
-import ./rational { mix }
+import ./rational { mix, ratio }
 import ./run as runs
 
 pub type Source = formula.Source
@@ -126,6 +126,11 @@ pub fn product(factors: [Coin]) -> Coin {
 
 // p to this power. It stops at the first tails.
 pub fn Coin.power(self, exponent: Int) -> Coin fails Refusal {
+  claim fails == (exponent < 0)
+  claim if succeeds {
+    every world: World { result.chance(world) == @chance(world).power(exponent) }
+  }
+
   Coin { plan: plans.power(@plan, to_count(exponent)) }
 }
 
@@ -180,6 +185,17 @@ pub fn Coin.odds_ratio(self, other: Coin) -> Coin fails Refusal {
 // average this coin is tossed at most 2 * min(r, 2 / p) times.
 pub fn Coin.exp_minus(self, rate: Fraction = fractions.one()) -> Coin fails Refusal {
   // With r = n + f, where n is whole and f is below 1, this is exp(-p)^n * exp(-fp).
+  spec n = rate.numerator.value() / rate.denominator.value()
+  spec f = ratio(rate.numerator.value() - n * rate.denominator.value(), rate.denominator.value())
+
+  claim fails == rate.is_negative()
+  claim if succeeds {
+    every world: World {
+      p = @chance(world)
+      result.chance(world) == world.exp_minus(p).power(n).times(world.exp_minus(f.times(p)))
+    }
+  }
+
   denominator = rate.denominator.magnitude
   split = nonnegative_numerator(rate).div_rem(denominator) else panic("a denominator isn't 0")
   rest = plans.both(plans.known(Chance.out_of(split.remainder, denominator)), @plan)
@@ -244,7 +260,7 @@ fn to_chances(values: [Fraction]) -> List<Chance> fails Refusal {
 }
 
 fn nonnegative_numerator(value: Fraction) -> Nat fails Refusal {
-  if value.numerator.negative { fail :negative(value) }
+  if value.numerator.sign() < 0 { fail :negative(value) }
   value.numerator.magnitude
 }
 

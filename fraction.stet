@@ -81,4 +81,6 @@ pub spec fn Fraction.is_ratio(self, numerator: Int, denominator: Int) -> Bool {
 
 pub spec fn Fraction.is_chance(self) -> Bool { 0 <= @numerator.value() <= @denominator.value() }
 
+pub spec fn Fraction.is_negative(self) -> Bool { @numerator.value() < 0 }
+
 pub spec fn Fraction.value(self) -> Rational { ratio(@numerator.value(), @denominator.value()) }

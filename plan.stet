@@ -164,10 +164,24 @@ pub fn both(first: Plan, second: Plan) -> Plan {
 // Lands heads if `count` tosses in a row do. It's built by squaring, so a huge count is still
 // small.
 pub fn power(plan: Plan, count: Nat) -> Plan {
+  claim every world: World {
+    result.chance(world) == plan.chance(world).power(count.value())
+  }
+
   var result = certain(true)
+  spec var done = 0
   for place in reverse 0..count.bit_length() {
+    invariant done >= 0 and done == count.value() / big.power(2, place)
+    invariant every world: World { result.chance(world) == plan.chance(world).power(done) }
+
+    proof next_digit(count.value(), place)
     result = both(result, result)
+    prove every world: World { result.chance(world) == plan.chance(world).power(2 * done) } by {
+      rational.powers_multiply(plan.chance(world), done, done)
+    }
+
     if count.has_bit(place) { result = both(plan, result) }
+    spec done = count.value() / big.power(2, place)
   }
 
   result
@@ -207,6 +221,10 @@ pub fn race(take parts: Race) -> Plan? {
 // the first n all do with chance p^n / n!. The series lands heads if the first to fail is an odd
 // one, which has the chance 1 - p + p^2/2! - p^3/3! + ...
 pub fn series(plan: Plan) -> Plan {
+  claim every world: World { result.chance(world) == world.exp_minus(plan.chance(world)) } by {
+    exp_of_zero(world)
+  }
+
   if certain_side(plan) == false { certain(true) } else { Frozen.of(Step.series(plan)) }
 }
 

@@ -57,6 +57,12 @@ pub spec fn Rational.complement(self) -> Rational {
   ratio(@denominator - @numerator, @denominator)
 }
 
+pub spec fn Rational.power(self, n: Int) -> Rational {
+  opaque
+
+  if n <= 0 { one() } else { @times(@power(n - 1)) }
+}
+
 // wa + (1 - w)b: the chance of something that has the chance a if a coin with the chance w lands
 // heads, and otherwise b.
 pub spec fn mix(w: Rational, a: Rational, b: Rational) -> Rational {

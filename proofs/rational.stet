@@ -270,3 +270,23 @@ pub proof fn plain_products(x: Rational) {
   same_value(over(0, 1).times(written(x)), over(0, 1))
   same_value(written(x).times(over(0, 1)), over(0, 1))
 }
+
+pub proof fn times_regroups(x: Rational, y: Rational, z: Rational) {
+  claim x.times(y).times(z) == x.times(y.times(z))
+
+  (a, b, c) = (written(x), written(y), written(z))
+  same_value(a.times(b).times(c), a.times(b.times(c)))
+}
+
+pub proof fn powers_multiply(x: Rational, m: Int, n: Int) {
+  require m >= 0, n >= 0
+  decreases m
+  claim x.power(m).times(x.power(n)) == x.power(m + n)
+
+  if m == 0 {
+    plain_products(x.power(n))
+  } else {
+    powers_multiply(x, m - 1, n)
+    times_regroups(x, x.power(m - 1), x.power(n))
+  }
+}
