@@ -12,7 +12,7 @@ import ./fraction as fractions { Scaled }
 import ./machine { Machine }
 import ./plan as plans { Plan, Race, Share }
 import ./polynomial { Polynomial }
-import ./rational { mix, ratio }
+import ./rational { mix, ratio, share }
 import ./run as runs
 
 pub type Source = formula.Source
@@ -37,6 +37,15 @@ pub type Coin { plan: Plan }
 
 // The chance of heads that a coin describes, if its sources have the chances in this world.
 pub spec fn Coin.chance(self, world: World) -> Rational { @plan.chance(world) }
+
+// Whether a coin has been simplified to one that lands on this side with no draw.
+pub spec fn Coin.is_plainly(self, side: Bool) -> Bool {
+  claim if result {
+    every world: World { @chance(world) == rational.certainty(side) }
+  }
+
+  @plan.value is :certain(certain) and certain == side
+}
 
 // Why a description isn't a coin.
 pub type Refusal =
@@ -166,18 +175,50 @@ pub fn mixture(parts: [(Fraction, Coin)]) -> Coin fails Refusal {
 // cp / (cp + q), where c is the weight: the coin whose odds are cp to q. This is the "two-coin"
 // method. It takes (c + 1) / (cp + q) tosses of the two on average, so never lands if cp + q is 0.
 pub fn Coin.against(self, other: Coin, weight: Fraction = fractions.one()) -> Coin fails Refusal {
+  spec is_undefined = other.is_plainly(false) and (@is_plainly(false) or weight.is_zero())
+
+  claim fails == (weight.is_negative() or is_undefined)
+  claim if succeeds {
+    every world: World {
+      result.chance(world) == share(weight.value().times(@chance(world)), other.chance(world))
+    }
+  } by {
+    rational.weighted_share(
+      weight.numerator.value(),
+      weight.denominator.value(),
+      @chance(world),
+      other.chance(world),
+    )
+  }
+
   pick = Chance.from_odds(nonnegative_numerator(weight), weight.denominator.magnitude)
   race(Race { pick: plans.known(pick), if_heads: @plan, if_tails: other.plan })
 }
 
 // cp / (cp + 1 - p): this coin, with its odds multiplied by c.
 pub fn Coin.scale_odds(self, factor: Fraction) -> Coin fails Refusal {
+  claim fails == (factor.is_negative() or (factor.is_zero() and @is_plainly(true)))
+  claim if succeeds {
+    every world: World {
+      p = @chance(world)
+      result.chance(world) == share(factor.value().times(p), p.complement())
+    }
+  }
+
   @against(@complement(), factor)
 }
 
 // p(1 - q) / (p(1 - q) + (1 - p)q): the coin whose odds are this one's divided by the other's. It
 // tosses both until they differ, so it never lands if p and q are both 0 or both 1.
 pub fn Coin.odds_ratio(self, other: Coin) -> Coin fails Refusal {
+  claim fails == any side: Bool { @is_plainly(side) and other.is_plainly(side) }
+  claim if succeeds {
+    every world: World {
+      (p, q) = (@chance(world), other.chance(world))
+      result.chance(world) == share(p.times(q.complement()), p.complement().times(q))
+    }
+  }
+
   race(Race { pick: @plan, if_heads: plans.complement(other.plan), if_tails: other.plan })
 }
 

@@ -83,4 +83,6 @@ pub spec fn Fraction.is_chance(self) -> Bool { 0 <= @numerator.value() <= @denom
 
 pub spec fn Fraction.is_negative(self) -> Bool { @numerator.value() < 0 }
 
+pub spec fn Fraction.is_zero(self) -> Bool { @numerator.value() == 0 }
+
 pub spec fn Fraction.value(self) -> Rational { ratio(@numerator.value(), @denominator.value()) }

@@ -209,6 +209,14 @@ fn total_weight(shares: [Share]) -> Nat {
 
 // Returns none if it's plain that no round could ever end the race.
 pub fn race(take parts: Race) -> Plan? {
+  claim if result is some(plan) {
+    every world: World { plan.chance(world) == parts.chance(world) }
+  } by {
+    rational.plain_shares()
+    rational.plain_products(parts.if_heads.chance(world))
+    rational.plain_products(parts.if_tails.chance(world))
+  }
+
   if certain_side(parts.if_heads) == false and certain_side(parts.if_tails) == false { return none }
   if certain_side(parts.pick) is some(side) and certain_side(parts.entrant(side)) is some(wins) {
     return if wins { certain(side) } else { none }

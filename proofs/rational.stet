@@ -290,3 +290,26 @@ pub proof fn powers_multiply(x: Rational, m: Int, n: Int) {
     times_regroups(x, x.power(m - 1), x.power(n))
   }
 }
+
+// Picking the first of two coins with the odds c to 1 multiplies its side of their ratio by c.
+pub proof fn weighted_share(n: Int, d: Int, p: Rational, q: Rational) {
+  require n >= 0, d > 0
+
+  spec pick = ratio(n, n + d)
+  claim share(pick.times(p), pick.complement().times(q)) == share(ratio(n, d).times(p), q)
+
+  (w, a, b) = (over(n, n + d), written(p), written(q))
+  (heads, tails) = (n * a.top * b.bottom, d * b.top * a.bottom)
+  share_of_written(w.times(a), w.complement().times(b), heads, tails, (n + d) * a.bottom * b.bottom)
+  share_of_written(over(n, d).times(a), b, heads, tails, d * a.bottom * b.bottom)
+}
+
+pub proof fn plain_shares() {
+  claim share(one(), zero()) == one() and share(zero(), one()) == zero()
+  claim one().complement() == zero() and zero().complement() == one()
+
+  share_of_ratios(1, 0, 1)
+  share_of_ratios(0, 1, 1)
+  complement_of_ratio(1, 1)
+  complement_of_ratio(0, 1)
+}
