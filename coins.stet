@@ -5,6 +5,8 @@
 
 pub module
 
+part proofs/coins
+
 import big { Integer, Nat }
 import ./chance { Chance }
 import ./formula
@@ -12,7 +14,7 @@ import ./fraction as fractions { Scaled }
 import ./machine { Machine }
 import ./plan as plans { Plan, Race, Share }
 import ./polynomial { Polynomial }
-import ./rational { mix, ratio, share }
+import ./rational { mix, ratio }
 import ./run as runs
 
 pub type Source = formula.Source
@@ -155,21 +157,40 @@ pub fn Coin.choose(self, if_heads: Coin, if_tails: Coin) -> Coin {
 // The sum of each weight times its coin's chance. The weights have to be chances that add up to
 // exactly 1. Only the coin that's picked is tossed.
 pub fn mixture(parts: [(Fraction, Coin)]) -> Coin fails Refusal {
+  claim succeeds
+    == ((every part in parts { part.0.is_chance() }) and total_weight(parts) == rational.one())
   claim if succeeds {
-    every part in parts { part.0.is_chance() }
+    every world: World { result.chance(world) == weighted_sum(parts, world) }
   }
 
   weights = parts.map(((weight, _)) => weight)
   _ = to_chances(weights)
   Scaled { numerators, denominator } = fractions.over_one_denominator(weights)
   var shares = List<Share>(), total = Integer.from_int(0)
+  proof no_shares(denominator.value())
   for index, numerator in numerators {
-    shares.push(Share { weight: numerator.magnitude, plan: parts[index].1.plan })
+    invariant total.value() == plans.weight_of(shares)
+    invariant are_shares_of(shares, parts[..index], denominator.value())
+
+    share = Share { weight: numerator.magnitude, plan: parts[index].1.plan }
+    proof one_more_share(shares, share, parts[..index], parts[index], denominator.value())
+    prove parts[..index + 1] == parts[..index] + [parts[index]]
+    if not numerator.is_zero() { shares.push(share) }
     total = total.add(numerator)
   }
 
+  proof {
+    total.equals_by_value(denominator)
+    rational.same_ratio(total.value(), denominator.value(), 1, 1)
+  }
+
   if total != denominator { fail :weights_total(fractions.reduced(total, denominator)) }
-  Coin { plan: plans.pick(shares.filter(share => not share.weight.is_zero())) }
+  plan = plans.pick(shares)
+  prove every world: World { plan.chance(world) == weighted_sum(parts, world) } by {
+    rational.scale_cancels(total.value(), plan.chance(world), weighted_sum(parts, world))
+  }
+
+  Coin { plan }
 }
 
 // cp / (cp + q), where c is the weight: the coin whose odds are cp to q. This is the "two-coin"
@@ -180,7 +201,8 @@ pub fn Coin.against(self, other: Coin, weight: Fraction = fractions.one()) -> Co
   claim fails == (weight.is_negative() or is_undefined)
   claim if succeeds {
     every world: World {
-      result.chance(world) == share(weight.value().times(@chance(world)), other.chance(world))
+      result.chance(world)
+        == rational.share(weight.value().times(@chance(world)), other.chance(world))
     }
   } by {
     rational.weighted_share(
@@ -201,7 +223,7 @@ pub fn Coin.scale_odds(self, factor: Fraction) -> Coin fails Refusal {
   claim if succeeds {
     every world: World {
       p = @chance(world)
-      result.chance(world) == share(factor.value().times(p), p.complement())
+      result.chance(world) == rational.share(factor.value().times(p), p.complement())
     }
   }
 
@@ -215,7 +237,7 @@ pub fn Coin.odds_ratio(self, other: Coin) -> Coin fails Refusal {
   claim if succeeds {
     every world: World {
       (p, q) = (@chance(world), other.chance(world))
-      result.chance(world) == share(p.times(q.complement()), p.complement().times(q))
+      result.chance(world) == rational.share(p.times(q.complement()), p.complement().times(q))
     }
   }
 
@@ -315,4 +337,12 @@ fn to_count(exponent: Int) -> Nat fails Refusal {
 pub spec fn product_of(factors: [Coin], world: World) -> Rational {
   first = factors.first() else return rational.one()
   first.chance(world).times(product_of(factors[1..], world))
+}
+
+pub spec fn total_weight(parts: [(Fraction, Coin)]) -> Rational {
+  rational.sum(parts.map(part => part.0.value()))
+}
+
+pub spec fn weighted_sum(parts: [(Fraction, Coin)], world: World) -> Rational {
+  rational.sum(parts.map(part => part.0.value().times(part.1.chance(world))))
 }

@@ -42,7 +42,10 @@ internal fn one() -> Fraction {
 internal data Scaled { numerators: List<Integer>, denominator: Integer }
 
 internal fn over_one_denominator(values: [Fraction]) -> Scaled {
-  claim result.denominator.value() > 0
+  claim result.denominator.value() > 0 and result.numerators.size == values.size
+  claim every i, value in values {
+    value.is_ratio(result.numerators[i].value(), result.denominator.value())
+  }
 
   var denominator = Integer.from_int(1)
   for value in values {

@@ -8,7 +8,7 @@ part proofs/plan
 import big { Nat }
 import ./chance { Chance }
 import ./formula { World }
-import ./rational { Rational, certainty, mix, ratio, share }
+import ./rational { Rational, certainty, mix, ratio }
 
 // A plan's parts are shared, and not copied.
 pub type Plan = Frozen<Step>
@@ -50,7 +50,10 @@ pub spec fn Race.chance(self, world: World) -> Rational {
   claim result.is_chance()
 
   pick = @pick.chance(world)
-  share(pick.times(@if_heads.chance(world)), pick.complement().times(@if_tails.chance(world)))
+  rational.share(
+    pick.times(@if_heads.chance(world)),
+    pick.complement().times(@if_tails.chance(world)),
+  )
 }
 
 pub fn Race.entrant(self, side: Bool) -> Plan {
@@ -189,19 +192,57 @@ pub fn power(plan: Plan, count: Nat) -> Plan {
 
 pub data Share { weight: Nat, plan: Plan }
 
+pub spec fn weight_of(shares: [Share]) -> Int { shares.sum(share => share.weight.value()) }
+
+// Each share's weight times its chance.
+pub spec fn weighted(shares: [Share], world: World) -> [Rational] {
+  shares.map(share => ratio(share.weight.value(), 1).times(share.plan.chance(world)))
+}
+
 // Tosses one of these plans, picked in proportion to its weight, which mustn't be 0. Halving the
 // list at each choice keeps the fair bits to about twice the logarithm of its size.
 pub fn pick(shares: [Share]) -> Plan {
   require shares.size > 0
   decreases shares.size
+  claim every world: World {
+    ratio(weight_of(shares), 1).times(result.chance(world)) == rational.sum(weighted(shares, world))
+  }
 
-  if shares is [only] { return only.plan }
+  if shares is [only] {
+    prove every world: World {
+      rational.sum(weighted(shares, world)) == weighted(shares, world)[0]
+    } by {
+      rational.plus_zero(weighted(shares, world)[0])
+    }
+
+    return only.plan
+  }
+
   first = shares[..shares.size / 2]
   rest = shares[shares.size / 2..]
-  branch(known(Chance.from_odds(total_weight(first), total_weight(rest))), pick(first), pick(rest))
+  odds = Chance.from_odds(total_weight(first), total_weight(rest))
+  (if_heads, if_tails) = (pick(first), pick(rest))
+  prove every world: World {
+    ratio(weight_of(shares), 1)
+        .times(mix(odds.value(), if_heads.chance(world), if_tails.chance(world)))
+      == rational.sum(weighted(shares, world))
+  } by {
+    prove weighted(shares, world) == weighted(first, world) + weighted(rest, world)
+    rational.sums_join(weighted(first, world), weighted(rest, world))
+    rational.weighted_mix(
+      weight_of(first),
+      weight_of(rest),
+      if_heads.chance(world),
+      if_tails.chance(world),
+    )
+  }
+
+  branch(known(odds), if_heads, if_tails)
 }
 
 fn total_weight(shares: [Share]) -> Nat {
+  claim result.value() == weight_of(shares)
+
   var total = Nat.zero()
   for share in shares { total = total.add(share.weight) }
   total

@@ -63,6 +63,11 @@ pub spec fn Rational.power(self, n: Int) -> Rational {
   if n <= 0 { one() } else { @times(@power(n - 1)) }
 }
 
+pub spec fn sum(terms: [Rational]) -> Rational {
+  last = terms.last() else return zero()
+  sum(terms[..terms.size - 1]).plus(last)
+}
+
 // wa + (1 - w)b: the chance of something that has the chance a if a coin with the chance w lands
 // heads, and otherwise b.
 pub spec fn mix(w: Rational, a: Rational, b: Rational) -> Rational {

@@ -313,3 +313,62 @@ pub proof fn plain_shares() {
   complement_of_ratio(1, 1)
   complement_of_ratio(0, 1)
 }
+
+pub proof fn plus_zero(x: Rational) {
+  claim x.plus(zero()) == x and zero().plus(x) == x
+
+  same_value(written(x).plus(over(0, 1)), written(x))
+  same_value(over(0, 1).plus(written(x)), written(x))
+}
+
+pub proof fn sums_join(xs: [Rational], ys: [Rational]) {
+  claim sum(xs + ys) == sum(xs).plus(sum(ys))
+
+  if ys.last() is some(last) {
+    rest = ys[..ys.size - 1]
+    sums_join(xs, rest)
+    prove (xs + ys)[..(xs + ys).size - 1] == xs + rest
+    (a, b, c) = (written(sum(xs)), written(sum(rest)), written(last))
+    same_value(a.plus(b).plus(c), a.plus(b.plus(c)))
+  } else {
+    plus_zero(sum(xs))
+  }
+}
+
+pub proof fn numerators_add(a: Int, b: Int, d: Int) {
+  require d > 0
+  claim ratio(a, d).plus(ratio(b, d)) == ratio(a + b, d)
+
+  same_value(over(a, d).plus(over(b, d)), over(a + b, d))
+}
+
+// Choosing between x and y with the odds a to b gives their weighted average.
+pub proof fn weighted_mix(a: Int, b: Int, x: Rational, y: Rational) {
+  require a + b > 0
+  claim ratio(a + b, 1).times(mix(ratio(a, a + b), x, y))
+    == ratio(a, 1).times(x).plus(ratio(b, 1).times(y))
+
+  (p, q) = (written(x), written(y))
+  same_value(
+    over(a + b, 1).times(over(a, a + b).mix(p, q)),
+    over(a, 1).times(p).plus(over(b, 1).times(q)),
+  )
+}
+
+// Adding n/d times x to a total adds n times x to d times that total.
+pub proof fn scaled_total(total: Rational, n: Int, d: Int, x: Rational) {
+  require d > 0
+  claim ratio(d, 1).times(total.plus(ratio(n, d).times(x)))
+    == ratio(d, 1).times(total).plus(ratio(n, 1).times(x))
+
+  (a, b, scale) = (written(total), written(x), over(d, 1))
+  same_value(scale.times(a.plus(over(n, d).times(b))), scale.times(a).plus(over(n, 1).times(b)))
+}
+
+pub proof fn scale_cancels(d: Int, x: Rational, y: Rational) {
+  require d > 0, ratio(d, 1).times(x) == ratio(d, 1).times(y)
+  claim x == y
+
+  same_value(over(1, d).times(over(d, 1).times(written(x))), written(x))
+  same_value(over(1, d).times(over(d, 1).times(written(y))), written(y))
+}
