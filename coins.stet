@@ -10,7 +10,7 @@ part proofs/coins
 import big { Integer, Nat }
 import ./chance { Chance }
 import ./formula
-import ./fraction as fractions { Scaled }
+import ./fraction as fractions { Scaled, values_of }
 import ./machine { Machine }
 import ./plan as plans { Plan, Race, Share }
 import ./polynomial { Polynomial }
@@ -270,6 +270,11 @@ pub fn Coin.exp_minus(self, rate: Fraction = fractions.one()) -> Coin fails Refu
 // to be from 0 to 1. It stops tossing once the rest of the n couldn't matter.
 pub fn Coin.bernstein(self, coefficients: [Fraction]) -> Coin fails Refusal {
   claim succeeds == (coefficients.size > 0 and every value in coefficients { value.is_chance() })
+  claim if succeeds {
+    every world: World {
+      result.chance(world) == formula.bernstein(values_of(coefficients), @chance(world))
+    }
+  }
 
   if coefficients.is_empty() { fail :no_coefficients }
   Coin { plan: plans.count(@plan, to_chances(coefficients)) }
@@ -318,6 +323,7 @@ fn to_chance(value: Fraction) -> Chance fails Refusal {
 
 fn to_chances(values: [Fraction]) -> List<Chance> fails Refusal {
   claim succeeds == every value in values { value.is_chance() }
+  claim if succeeds { result.map(chance => chance.value()) == values_of(values) }
 
   values.map(value => to_chance(value))
 }

@@ -89,3 +89,5 @@ pub spec fn Fraction.is_negative(self) -> Bool { @numerator.value() < 0 }
 pub spec fn Fraction.is_zero(self) -> Bool { @numerator.value() == 0 }
 
 pub spec fn Fraction.value(self) -> Rational { ratio(@numerator.value(), @denominator.value()) }
+
+pub spec fn values_of(fractions: [Fraction]) -> [Rational] { fractions.map(each => each.value()) }

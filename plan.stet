@@ -290,9 +290,14 @@ pub fn trial(plan: Plan, k: u64) -> Plan {
 // chances.
 pub fn count(part: Plan, chances: [Chance]) -> Plan {
   require chances.size > 0
+  spec values = chances.map(chance => chance.value())
+  claim every world: World {
+    result.chance(world) == formula.bernstein(values, part.chance(world))
+  }
 
   last = chances.size - 1
   if certain_side(part) is some(side) {
+    proof average_of_certain_tosses(values, side, 0, last)
     return known(chances[if side { last } else { 0 }])
   }
 
@@ -305,7 +310,15 @@ pub fn count(part: Plan, chances: [Chance]) -> Plan {
     if chances[k] == chances[k + 1] { rows[k].repeats = rows[k + 1].repeats + 1 }
   }
 
-  if rows[0].repeats == last { return rows[0].plan }
+  prove every world: World { rows.map(row => row.plan.chance(world)) == values }
+  if rows[0].repeats == last {
+    prove every world: World { values[0] == formula.bernstein(values, part.chance(world)) } by {
+      repeats_decide(rows, part.chance(world), 0, last, world)
+    }
+
+    return rows[0].plan
+  }
+
   Frozen.of(Step.count(Count { part, rows: Frozen.of(rows) }))
 }
 

@@ -31,3 +31,19 @@ proof fn exp_of_zero(world: World) {
   rational.plain_products(world.bracket(rational.zero(), 2))
   rational.complement_of_ratio(0, 1)
 }
+
+proof fn average_of_certain_tosses(b: [Rational], side: Bool, heads: Int, left: Int) {
+  require heads >= 0, left >= 0, heads + left < b.size
+  decreases left
+
+  spec p = certainty(side)
+  claim formula.average(b, p, heads, left) == b[if side { heads + left } else { heads }]
+
+  if left > 0 {
+    average_of_certain_tosses(b, side, if side { heads + 1 } else { heads }, left - 1)
+    rational.plain_mixes(
+      formula.average(b, p, heads + 1, left - 1),
+      formula.average(b, p, heads, left - 1),
+    )
+  }
+}
