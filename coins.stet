@@ -287,6 +287,21 @@ pub fn Coin.bernstein(self, coefficients: [Fraction]) -> Coin fails Refusal {
 // the closer it comes to 0 or 1. `max_degree` limits how far the degree is raised.
 pub fn Coin.polynomial(self, coefficients: [Fraction], max_degree: Int = 10_000) -> Coin
     fails Refusal {
+  spec terms = values_of(coefficients)
+
+  claim if succeeds {
+    every world: World {
+      result.chance(world) == formula.polynomial(terms, @chance(world))
+    }
+  }
+
+  // One that leaves 0 to 1 is never accepted, even if this coin couldn't take it there.
+  claim if succeeds {
+    every p: Rational {
+      if p.is_chance() { formula.polynomial(terms, p).is_chance() }
+    }
+  }
+
   if coefficients.is_empty() { fail :no_coefficients }
   polynomial = Polynomial.new(coefficients)
   match polynomial.range() {

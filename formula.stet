@@ -55,3 +55,9 @@ pub spec fn average(b: [Rational], p: Rational, heads: Int, left: Int) -> Ration
   if left <= 0 { return b.get(heads) else zero() }
   mix(p, average(b, p, heads + 1, left - 1), average(b, p, heads, left - 1))
 }
+
+// a[0] + a[1]p + a[2]p^2 + ..., as a[0] + p(a[1] + p(a[2] + ...)).
+pub spec fn polynomial(a: [Rational], p: Rational) -> Rational {
+  first = a.first() else return zero()
+  first.plus(p.times(polynomial(a[1..], p)))
+}

@@ -88,6 +88,12 @@ pub spec fn Fraction.is_negative(self) -> Bool { @numerator.value() < 0 }
 
 pub spec fn Fraction.is_zero(self) -> Bool { @numerator.value() == 0 }
 
-pub spec fn Fraction.value(self) -> Rational { ratio(@numerator.value(), @denominator.value()) }
+pub spec fn Fraction.value(self) -> Rational {
+  claim result.is_chance() == @is_chance() by {
+    rational.ratio_is_chance(@numerator.value(), @denominator.value())
+  }
+
+  ratio(@numerator.value(), @denominator.value())
+}
 
 pub spec fn values_of(fractions: [Fraction]) -> [Rational] { fractions.map(each => each.value()) }

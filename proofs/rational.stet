@@ -372,3 +372,21 @@ pub proof fn scale_cancels(d: Int, x: Rational, y: Rational) {
   same_value(over(1, d).times(over(d, 1).times(written(x))), written(x))
   same_value(over(1, d).times(over(d, 1).times(written(y))), written(y))
 }
+
+// One step of working out a polynomial at h/s, where the rest of it comes to g/(d m).
+pub proof fn horner_step(a: Int, d: Int, h: Int, s: Int, g: Int, m: Int, k: Int) {
+  require d > 0, s > 0, m > 0, k > 0
+  claim ratio(a, d).plus(ratio(h, s).times(ratio(g, d * m)))
+    == ratio(a * (k * s * m) + k * h * g, d * (k * s * m))
+
+  plain = over(a * s * m + h * g, d * s * m)
+  scaled(plain, d, over(a, d).plus(over(h, s).times(over(g, d * m))))
+  scaled(plain, k, over(a * (k * s * m) + k * h * g, d * (k * s * m)))
+}
+
+pub proof fn mix_of_numerators(h: Int, s: Int, a: Int, b: Int, d: Int) {
+  require s > 0, d > 0
+  claim mix(ratio(h, s), ratio(a, d), ratio(b, d)) == ratio(h * a + (s - h) * b, s * d)
+
+  same_value(over(h, s).mix(over(a, d), over(b, d)), over(h * a + (s - h) * b, s * d))
+}
