@@ -12,7 +12,7 @@ import ./chance { Chance }
 import ./formula
 import ./fraction as fractions { Scaled, values_of }
 import ./machine { Machine }
-import ./plan as plans { Plan, Race, Share }
+import ./plan as plans { Plan, Share }
 import ./polynomial { Polynomial }
 import ./rational { mix, ratio }
 import ./run as runs
@@ -97,6 +97,7 @@ pub fn source(name: Str) -> Coin {
 // Returns a coin with a known chance, which is made from fair bits.
 pub fn constant(value: Fraction) -> Coin fails Refusal {
   claim fails == not value.is_chance()
+  claim if succeeds { result.is_plainly(false) == value.is_zero() }
   claim if succeeds {
     every world: World { result.chance(world) == value.value() }
   }
@@ -113,6 +114,7 @@ pub fn Coin.complement(self) -> Coin {
 
 // pq. The other coin is only tossed if this one lands heads.
 pub fn Coin.times(self, other: Coin) -> Coin {
+  claim result.is_plainly(false) == (@is_plainly(false) or other.is_plainly(false))
   claim every world: World {
     result.chance(world) == @chance(world).times(other.chance(world))
   }
@@ -214,7 +216,7 @@ pub fn Coin.against(self, other: Coin, weight: Fraction = fractions.one()) -> Co
   }
 
   pick = Chance.from_odds(nonnegative_numerator(weight), weight.denominator.magnitude)
-  race(Race { pick: plans.known(pick), if_heads: @plan, if_tails: other.plan })
+  race(pick: plans.known(pick), if_heads: @plan, if_tails: other.plan)
 }
 
 // cp / (cp + 1 - p): this coin, with its odds multiplied by c.
@@ -241,7 +243,7 @@ pub fn Coin.odds_ratio(self, other: Coin) -> Coin fails Refusal {
     }
   }
 
-  race(Race { pick: @plan, if_heads: plans.complement(other.plan), if_tails: other.plan })
+  race(pick: @plan, if_heads: plans.complement(other.plan), if_tails: other.plan)
 }
 
 // exp(-rp), for any rate r that isn't negative. A large rate is still cheap unless p is small: on
@@ -313,7 +315,12 @@ pub fn Coin.polynomial(self, coefficients: [Fraction], max_degree: Int = 10_000)
 }
 
 // Begins one toss of this coin.
-pub fn Coin.start(self) -> Run { runs.start(Machine.new(@plan)) }
+pub fn Coin.start(self) -> Run {
+  claim terminates
+  claim (result.status() is :landed(_)) == (@is_plainly(true) or @is_plainly(false))
+
+  runs.start(Machine.new(@plan))
+}
 
 // Tosses this coin once, with no budget, and calls `draw` for each flip or fair bit that it needs.
 pub fn Coin.toss<E>(self, draw: fn(Request) -> Bool fails E) -> Outcome fails E {
@@ -328,8 +335,8 @@ pub fn Coin.toss<E>(self, draw: fn(Request) -> Bool fails E) -> Outcome fails E 
   run.finish(draw)
 }
 
-fn race(take parts: Race) -> Coin fails Refusal {
-  Coin { plan: plans.race(parts) else fail :zero_over_zero }
+fn race(pick: Plan, if_heads: Plan, if_tails: Plan) -> Coin fails Refusal {
+  Coin { plan: plans.race(pick, if_heads, if_tails) else fail :zero_over_zero }
 }
 
 fn to_chance(value: Fraction) -> Chance fails Refusal {

@@ -21,6 +21,11 @@ pub spec fn World.chance_of(self, name: Text) -> Rational {
   source.chance
 }
 
+// The chance whose odds are wp to (1 - w)q.
+pub spec fn race(w: Rational, p: Rational, q: Rational) -> Rational {
+  rational.share(w.times(p), w.complement().times(q))
+}
+
 // exp(-x), as 1 - x(1 - x/2(1 - x/3(1 - ...))).
 pub spec fn World.exp_minus(self, x: Rational) -> Rational { @bracket(x, 1) }
 

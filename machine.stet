@@ -5,7 +5,7 @@ part proofs/machine
 
 import ./chance as chances { Chance }
 import ./formula { World }
-import ./plan as plans { Count, Plan, Race }
+import ./plan as plans { Branch, Count, Plan, Race, Series }
 import ./rational { Rational, certainty, mix, ratio }
 
 // A draw that a run needs: a fresh flip of the source with this name, or a fresh fair bit.
@@ -19,8 +19,10 @@ type Frame =
   | branching(Plan, Plan)
   | picking(Race)
   | trying(Race, Bool)
-  | at_trial(Plan, u64)
+  | at_trial(Plan, Trial)
   | counting(Tally)
+
+type Trial = u64 where it >= 1
 
 // How the tosses of a Count have landed so far.
 type Tally { count: Count, heads: Int = 0, tails: Int = 0 }
@@ -71,6 +73,13 @@ pub fn Machine.feed(edit self, draw: Bool) {
 }
 
 fn advance(edit frames: List<Frame>, take first: Move) -> Position {
+  // It can't spin between draws, and a plan that isn't certain always gets as far as one.
+  claim terminates
+  claim if first is :toss(plan) and not plan.is_certain() { result is not :landed(_) }
+  claim if first is :toss(plan) and plan.is_certain() and (old frames).is_empty() {
+    result is :landed(_)
+  }
+
   claim every world: World {
     chance_at(frames, result, world) == chance_of(old frames, first, world)
   }
@@ -78,9 +87,19 @@ fn advance(edit frames: List<Frame>, take first: Move) -> Position {
   spec start = first
   var move = first
   loop {
+    invariant if start is :toss(plan) and not plan.is_certain() {
+      moves_to_draw(frames, move) is not none
+    }
+
+    invariant if start is :toss(plan) and plan.is_certain() and (old frames).is_empty() {
+      frames.is_empty() and side_of(move) is not none
+    }
+
     invariant every world: World {
       chance_of(frames, move, world) == chance_of(old frames, start, world)
     }
+
+    decreases (unwinding(frames, move), moves_to_draw(frames, move) else 0)
 
     proof if move is :toss(plan) {
       prove every world: World { starts_well(plan, world) } by { a_plan_starts_well(plan, world) }
@@ -91,10 +110,10 @@ fn advance(edit frames: List<Frame>, take first: Move) -> Position {
         :certain(side) => :report(side)
         :source(name) => return :flipping(name)
         :known(chance) => return :comparing(chance)
-        :branch(selector, if_heads, if_tails) =>
+        :branch(Branch { selector, if_heads, if_tails }) =>
           call(edit frames, selector, :branching(if_heads, if_tails))
         :race(race) => call(edit frames, race.pick, :picking(race))
-        :series(part) => call(edit frames, part, :at_trial(part, 1))
+        :series(Series { part }) => call(edit frames, part, :at_trial(part, 1))
         :count(count) => call(edit frames, count.part, :counting(Tally { count }))
       }
       :report(side) => {

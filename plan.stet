@@ -17,10 +17,12 @@ pub type Step =
   | certain(Bool)
   | source(Text)
   | known(Chance)
-  | branch(Plan, Plan, Plan)
+  | branch(Branch)
   | race(Race)
-  | series(Plan)
+  | series(Series)
   | count(Count)
+
+pub spec fn Step.is_certain(self) -> Bool { self is :certain(_) }
 
 // The chance that a plan describes. The functions here claim what it is for the plans that they
 // make, and the machine claims that it keeps to it.
@@ -33,27 +35,37 @@ pub spec fn Step.chance(self, world: World) -> Rational {
     :certain(side) => certainty(side)
     :source(name) => world.chance_of(name)
     :known(chance) => chance.value()
-    :branch(selector, if_heads, if_tails) =>
+    :branch(Branch { selector, if_heads, if_tails }) =>
       mix(selector.chance(world), if_heads.chance(world), if_tails.chance(world))
     :race(race) => race.chance(world)
-    :series(part) => world.exp_minus(part.chance(world))
+    :series(series) => world.exp_minus(series.part.chance(world))
     :count(count) => formula.bernstein(count.chances(world), count.part.chance(world))
   }
 }
 
+pub type Branch {
+  pub readonly selector: Plan,
+  pub readonly if_heads: Plan,
+  pub readonly if_tails: Plan,
+}
+  claim not @selector.is_certain()
+
+pub type Series { pub readonly part: Plan }
+  claim @part.value is not :certain(false)
+
 // Each round tosses `pick`, and then the plan for the side that it showed. If that lands heads, the
 // race lands on the picked side, and otherwise it starts again. So if the three have the chances w,
 // p and q, the odds of heads are wp to (1 - w)q.
-pub data Race { pick: Plan, if_heads: Plan, if_tails: Plan }
+pub type Race { pub readonly pick: Plan, pub readonly if_heads: Plan, pub readonly if_tails: Plan }
+  // Every round draws, so even a race that never ends runs out of budget.
+  claim if @pick.value is :certain(side) {
+    not (if side { @if_heads } else { @if_tails }).is_certain()
+  }
 
 pub spec fn Race.chance(self, world: World) -> Rational {
   claim result.is_chance()
 
-  pick = @pick.chance(world)
-  rational.share(
-    pick.times(@if_heads.chance(world)),
-    pick.complement().times(@if_tails.chance(world)),
-  )
+  formula.race(@pick.chance(world), @if_heads.chance(world), @if_tails.chance(world))
 }
 
 pub fn Race.entrant(self, side: Bool) -> Plan {
@@ -63,6 +75,7 @@ pub fn Race.entrant(self, side: Bool) -> Plan {
 // Tosses `part` once for each row but the first, and then goes on to the row for the number of
 // heads.
 pub type Count { pub readonly part: Plan, rows: Frozen<List<Row>> }
+  claim not @part.is_certain()
   claim @rows.value.size >= 2 and has_true_repeats(@rows.value)
 
 pub spec fn Count.chances(self, world: World) -> [Rational] {
@@ -143,7 +156,7 @@ pub fn branch(selector: Plan, if_heads: Plan, if_tails: Plan) -> Plan {
   }
 
   if certain_side(if_heads) is some(side) and certain_side(if_tails) == side { return if_heads }
-  Frozen.of(Step.branch(selector, if_heads, if_tails))
+  Frozen.of(Step.branch(Branch { selector, if_heads, if_tails }))
 }
 
 pub fn complement(plan: Plan) -> Plan {
@@ -249,21 +262,25 @@ fn total_weight(shares: [Share]) -> Nat {
 }
 
 // Returns none if it's plain that no round could ever end the race.
-pub fn race(take parts: Race) -> Plan? {
+pub fn race(pick: Plan, if_heads: Plan, if_tails: Plan) -> Plan? {
   claim if result is some(plan) {
-    every world: World { plan.chance(world) == parts.chance(world) }
+    every world: World {
+      plan.chance(world)
+        == formula.race(pick.chance(world), if_heads.chance(world), if_tails.chance(world))
+    }
   } by {
     rational.plain_shares()
-    rational.plain_products(parts.if_heads.chance(world))
-    rational.plain_products(parts.if_tails.chance(world))
+    rational.plain_products(if_heads.chance(world))
+    rational.plain_products(if_tails.chance(world))
   }
 
-  if certain_side(parts.if_heads) == false and certain_side(parts.if_tails) == false { return none }
-  if certain_side(parts.pick) is some(side) and certain_side(parts.entrant(side)) is some(wins) {
+  if certain_side(if_heads) == false and certain_side(if_tails) == false { return none }
+  if certain_side(pick) is some(side)
+      and certain_side(if side { if_heads } else { if_tails }) is some(wins) {
     return if wins { certain(side) } else { none }
   }
 
-  Frozen.of(Step.race(parts))
+  Frozen.of(Step.race(Race { pick, if_heads, if_tails }))
 }
 
 // Lands heads with chance exp(-p), by von Neumann's method. Trial k succeeds with chance p/k, so
@@ -274,7 +291,11 @@ pub fn series(plan: Plan) -> Plan {
     exp_of_zero(world)
   }
 
-  if certain_side(plan) == false { certain(true) } else { Frozen.of(Step.series(plan)) }
+  if certain_side(plan) == false {
+    certain(true)
+  } else {
+    Frozen.of(Step.series(Series { part: plan }))
+  }
 }
 
 // Trial k of a series. The fair bits come first, since they may save a flip.

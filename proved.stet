@@ -91,6 +91,13 @@ pub fn resume_asks_within_the_budget(edit run: Run, edit budget: Budget) fails N
   _ = run.resume(edit budget, request => supply(request))
 }
 
+// Even a ratio that's 0/0 for its sources comes to a pause.
+pub fn a_budget_always_stops_a_run(edit run: Run, edit budget: Budget) fails NoDraw {
+  claim terminates
+
+  _ = run.resume(edit budget, request => supply(request))
+}
+
 // A run's twin starts out the same, and is given each of its draws by `answer`, which knows nothing
 // of budgets. The two stay the same through any pause or failure. So however a run is driven, only
 // its draws decide how it lands.

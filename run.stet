@@ -135,6 +135,8 @@ pub fn Run.resume<E>(edit self, edit budget: Budget, draw: fn(Request) -> Bool f
   }
 
   loop {
+    decreases (budget.flips, budget.fair_bits)
+
     status = @status()
     :needs(request) = status else return status
     if not budget.covers(request) { return status }

@@ -95,10 +95,10 @@ spec fn starts_well(plan: Plan, world: World) -> Bool {
     :certain(side) => chance == certainty(side)
     :source(name) => chance == world.chance_of(name)
     :known(known) => chance == known.value()
-    :branch(selector, if_heads, if_tails) =>
+    :branch(Branch { selector, if_heads, if_tails }) =>
       chance == Frame.branching(if_heads, if_tails).mixed(selector.chance(world), world)
     :race(race) => chance == Frame.picking(race).mixed(race.pick.chance(world), world)
-    :series(part) => chance == Frame.at_trial(part, 1).mixed(part.chance(world), world)
+    :series(Series { part }) => chance == Frame.at_trial(part, 1).mixed(part.chance(world), world)
     :count(count) =>
       chance == Frame.counting(Tally { count }).mixed(count.part.chance(world), world)
   }
@@ -109,7 +109,7 @@ proof fn a_plan_starts_well(plan: Plan, world: World) {
 
   unfold plan.chance(world)
   if plan.value is :race(race) { a_round_keeps_the_chance(race, world) }
-  if plan.value is :series(part) {
+  if plan.value is :series(Series { part }) {
     a_trial_keeps_the_chance(part.chance(world), 1, world)
     rational.plain_products(part.chance(world))
   }
@@ -130,4 +130,59 @@ proof fn frame_goes_on(frame: Frame, is_heads: Bool, world: World) {
 
   if frame is :trying(race, _) { a_round_keeps_the_chance(race, world) }
   if frame is :at_trial(part, k) { a_trial_keeps_the_chance(part.chance(world), k + 1, world) }
+}
+
+// Why `advance` ends. It unwinds its stack until it comes to a plan that isn't certain, and then
+// goes down that plan's first parts to a draw.
+
+// The moves from tossing a plan that isn't certain to its first draw.
+spec fn lead(plan: Plan) -> Int {
+  claim result >= 0
+
+  match plan.value {
+    :certain(_) | :source(_) | :known(_) => 0
+    :branch(branch) => 1 + lead(branch.selector)
+    :race(race) => match race.pick.value {
+      :certain(true) => 3 + lead(race.if_heads)
+      :certain(false) => 3 + lead(race.if_tails)
+      else => 1 + lead(race.pick)
+    }
+    :series(series) => if series.part.is_certain() { 4 } else { 1 + lead(series.part) }
+    :count(count) => 1 + lead(count.part)
+  }
+}
+
+// The side that this move reports, or is about to.
+spec fn side_of(move: Move) -> Bool? {
+  match move {
+    :report(side) => side
+    :toss(plan) => if plan.value is :certain(side) { side } else { none }
+  }
+}
+
+// Returns none if the machine is still unwinding.
+spec fn moves_to_draw(frames: [Frame], move: Move) -> Int? {
+  if move is :toss(plan) and not plan.is_certain() { return lead(plan) }
+  side = try side_of(move)
+  extra = if move is :toss(_) { 1 } else { 0 }
+  match try frames.last() {
+    :picking(race) => {
+      entrant = if side { race.if_heads } else { race.if_tails }
+      if entrant.is_certain() { none } else { extra + 1 + lead(entrant) }
+    }
+    :at_trial(part, _) if side and part.value is not :certain(false) => extra + 2
+    else => none
+  }
+}
+
+// A limit on the moves that are left in unwinding. No frame takes more than four.
+spec fn unwinding(frames: [Frame], move: Move) -> Int {
+  if moves_to_draw(frames, move) is not none { return 0 }
+  goes_on = match frames.last() {
+    some(:picking(_)) => true
+    some(:at_trial(_, _)) => side_of(move) == true
+    else => false
+  }
+
+  1 + 4 * frames.size + (if goes_on { 2 } else { 0 }) + if move is :toss(_) { 1 } else { 0 }
 }
