@@ -96,4 +96,6 @@ pub spec fn Fraction.value(self) -> Rational {
   ratio(@numerator.value(), @denominator.value())
 }
 
-pub spec fn values_of(fractions: [Fraction]) -> [Rational] { fractions.map(each => each.value()) }
+pub spec fn values_of(fractions: [Fraction]) -> [Rational] {
+  fractions.map(fraction => fraction.value())
+}
