@@ -43,7 +43,6 @@ pub fn Chance.certain_side(self) -> Bool? {
   claim (result == true) == (@heads.value() == @total.value())
   claim (result == false) == (@heads.value() == 0)
   claim if result is some(side) { @value() == certainty(side) } by {
-    rational.same_ratio(@heads.value(), @total.value(), 0, 1)
     rational.same_ratio(@heads.value(), @total.value(), 1, 1)
   }
 

@@ -128,12 +128,7 @@ pub fn product(factors: [Coin]) -> Coin {
   claim every world: World { result.chance(world) == product_of(factors, world) }
 
   var plan = plans.certain(true)
-  for at, factor in reverse factors {
-    invariant every world: World { plan.chance(world) == product_of(factors[at..], world) }
-
-    plan = plans.both(factor.plan, plan)
-  }
-
+  for factor in reverse factors { plan = plans.both(factor.plan, plan) }
   Coin { plan }
 }
 
@@ -176,7 +171,6 @@ pub fn mixture(parts: [(Fraction, Coin)]) -> Coin fails Refusal {
 
     share = Share { weight: numerator.magnitude, plan: parts[index].1.plan }
     proof one_more_share(shares, share, parts[..index], parts[index], denominator.value())
-    prove parts[..index + 1] == parts[..index] + [parts[index]]
     if not numerator.is_zero() { shares.push(share) }
     total = total.add(numerator)
   }

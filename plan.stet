@@ -190,7 +190,6 @@ pub fn power(plan: Plan, count: Nat) -> Plan {
     invariant done >= 0 and done == count.value() / big.power(2, place)
     invariant every world: World { result.chance(world) == plan.chance(world).power(done) }
 
-    proof next_digit(count.value(), place)
     result = both(result, result)
     prove every world: World { result.chance(world) == plan.chance(world).power(2 * done) } by {
       rational.powers_multiply(plan.chance(world), done, done)
@@ -326,7 +325,6 @@ pub fn count(part: Plan, chances: [Chance]) -> Plan {
   for k in reverse 0..last {
     invariant has_true_repeats(rows)
     invariant every j in 0..k { rows[j].repeats == 0 }
-    invariant every j, row in rows { identical(row.plan, known(chances[j])) }
 
     if chances[k] == chances[k + 1] { rows[k].repeats = rows[k + 1].repeats + 1 }
   }

@@ -42,9 +42,7 @@ pub fn Polynomial.new(coefficients: [Fraction]) -> Polynomial {
     }
 
     prove polynomial.coefficients() == values[..degree + 1]
-    prove every j in degree + 1..values.size { values[j] == zero() } by {
-      rational.same_ratio(0, coefficients[j].denominator.value(), 0, 1)
-    }
+    prove every j in degree + 1..values.size { values[j] == zero() }
 
     prove every p: Rational {
       formula.polynomial(values[..degree + 1], p) == formula.polynomial(values, p)
@@ -159,11 +157,6 @@ fn Form.numerator(self, k: Int) -> Integer {
   claim result.value() == @tail(0, k)
 
   var sum = Integer.from_int(0)
-  for j, term in reverse @terms {
-    invariant sum.value() == @tail(j, k)
-
-    sum = sum.mul_int(k - j).add(term)
-  }
-
+  for j, term in reverse @terms { sum = sum.mul_int(k - j).add(term) }
   sum
 }

@@ -12,9 +12,6 @@ spec fn are_shares_of(shares: [Share], parts: [(Fraction, Coin)], d: Int) -> Boo
 proof fn no_shares(d: Int) {
   require d > 0
   claim are_shares_of([], [], d)
-
-  rational.same_ratio(0, 1, 0, d)
-  rational.plain_products(ratio(d, 1))
 }
 
 proof fn one_more_share(

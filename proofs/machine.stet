@@ -74,7 +74,6 @@ proof fn a_trial_keeps_the_chance(x: Rational, k: Int, world: World) {
   claim from_trial(x, k, world)
     == mix(ratio(1, k).times(x), from_trial(x, k + 1, world), certainty(k % 2 == 1))
 
-  unfold world.bracket(x, k)
   rational.trial_mixes(ratio(1, k).times(x), world.bracket(x, k + 1))
 }
 
@@ -107,7 +106,6 @@ spec fn starts_well(plan: Plan, world: World) -> Bool {
 proof fn a_plan_starts_well(plan: Plan, world: World) {
   claim starts_well(plan, world)
 
-  unfold plan.chance(world)
   if plan.value is :race(race) { a_round_keeps_the_chance(race, world) }
   if plan.value is :series(Series { part }) {
     a_trial_keeps_the_chance(part.chance(world), 1, world)

@@ -17,19 +17,11 @@ proof fn repeats_decide(rows: [Row], p: Rational, heads: Int, left: Int, world: 
   }
 }
 
-proof fn next_digit(n: Int, place: Int) {
-  require n >= 0, place >= 0
-  claim big.power(2, place) > 0 and big.power(2, place + 1) == 2 * big.power(2, place)
-  claim n / big.power(2, place + 1) == n / big.power(2, place) / 2
-}
-
 proof fn exp_of_zero(world: World) {
   claim world.exp_minus(rational.zero()) == rational.one()
 
-  unfold world.bracket(rational.zero(), 1)
   rational.plain_products(ratio(1, 1))
   rational.plain_products(world.bracket(rational.zero(), 2))
-  rational.complement_of_ratio(0, 1)
 }
 
 proof fn average_of_certain_tosses(b: [Rational], side: Bool, heads: Int, left: Int) {

@@ -58,7 +58,6 @@ proof fn average_by_total(form: Form, b: [Rational], h: Int, s: Int, heads: Int,
     average_by_total(form, b, h, s, heads + 1, left - 1)
     average_by_total(form, b, h, s, heads, left - 1)
     before = form.denominator.value() * s.power(left - 1)
-    prove scale == s * before
     rational.mix_of_numerators(
       h,
       s,
@@ -77,14 +76,10 @@ proof fn total_by_next_term(form: Form, j: Int, h: Int, s: Int, heads: Int, left
       + (heads - j) * form.total(j + 1, h, s, heads, left)
       + left * h * form.total(j + 1, h, s, heads + 1, left - 1)
 
-  unfold form.total(j, h, s, heads, left)
-  unfold form.total(j + 1, h, s, heads, left)
   if left > 0 {
     total_by_next_term(form, j, h, s, heads + 1, left - 1)
     total_by_next_term(form, j, h, s, heads, left - 1)
     prove s.power(left) == s * s.power(left - 1)
-    unfold form.total(j + 1, h, s, heads + 1, left - 1)
-    cases left == 1
   }
 }
 
@@ -141,6 +136,5 @@ proof fn last_zeros_add_nothing(a: [Rational], size: Int, p: Rational) {
     last_zeros_add_nothing(a[1..], max(size - 1, 0), p)
     rational.plain_products(p)
     rational.plus_zero(zero())
-    if size > 0 { prove a[..size][1..] == a[1..][..size - 1] }
   }
 }

@@ -18,9 +18,7 @@ proof fn lowest_terms_ignore_a_factor(n: Int, d: Int, k: Int) {
 
   q = n.floor_div(d)
   r = n.floor_mod(d)
-  prove k * n == q * (k * d) + k * r and 0 <= k * r < k * d
   prove (k * n).floor_div(k * d) == q
-  prove (k * n).floor_mod(k * d) == k * r
   if r != 0 { lowest_terms_ignore_a_factor(d, r, k) }
 }
 
@@ -37,8 +35,6 @@ pub proof fn same_ratio(a: Int, b: Int, c: Int, d: Int) {
   claim (ratio(a, b) == ratio(c, d)) == (a * d == c * b)
 
   if a * d == c * b { lowest_terms_go_by_value(a, b, c, d) }
-  unfold ratio(a, b)
-  unfold ratio(c, d)
 }
 
 pub proof fn is_its_ratio(x: Rational) { claim x == ratio(x.numerator, x.denominator) }
@@ -156,9 +152,6 @@ pub proof fn mix_of_ratios(a: Int, b: Int, c: Int, d: Int, e: Int, f: Int) {
 pub proof fn ratio_is_chance(n: Int, d: Int) {
   require d > 0
   claim ratio(n, d).is_chance() == (0 <= n <= d)
-
-  x = ratio(n, d)
-  prove (x.denominator - x.numerator) * d == (d - n) * x.denominator
 }
 
 proof fn mix_is_chance(w: Rational, a: Rational, b: Rational) {
@@ -222,6 +215,8 @@ proof fn round_keeps(v: Written, a: Written, b: Written, r: Written, heads: Int,
 
   next = v.mix(a.mix(over(1, 1), r), b.mix(over(0, 1), r))
   whole = v.bottom * a.bottom * b.bottom
+
+  // The round ends as heads, or else starts again.
   prove next.top == r.bottom * (heads * r.bottom + r.top * (whole - heads - tails))
   scaled(r, whole * r.bottom, next)
 }
@@ -244,7 +239,6 @@ pub proof fn share_of_ratios(a: Int, b: Int, d: Int) {
   total = heads + y.numerator * x.denominator
   scale = x.denominator * y.denominator
   prove heads * d == a * scale and total * d == (a + b) * scale
-  prove (total > 0) == (a + b > 0)
   if total > 0 {
     prove heads * (a + b) * d == a * total * d
     same_ratio(heads, total, a, a + b)
@@ -265,10 +259,7 @@ pub proof fn plain_products(x: Rational) {
   claim one().times(x) == x and x.times(one()) == x
   claim zero().times(x) == zero() and x.times(zero()) == zero()
 
-  same_value(over(1, 1).times(written(x)), written(x))
-  same_value(written(x).times(over(1, 1)), written(x))
   same_value(over(0, 1).times(written(x)), over(0, 1))
-  same_value(written(x).times(over(0, 1)), over(0, 1))
 }
 
 pub proof fn times_regroups(x: Rational, y: Rational, z: Rational) {
@@ -307,19 +298,9 @@ pub proof fn weighted_share(n: Int, d: Int, p: Rational, q: Rational) {
 pub proof fn plain_shares() {
   claim share(one(), zero()) == one() and share(zero(), one()) == zero()
   claim one().complement() == zero() and zero().complement() == one()
-
-  share_of_ratios(1, 0, 1)
-  share_of_ratios(0, 1, 1)
-  complement_of_ratio(1, 1)
-  complement_of_ratio(0, 1)
 }
 
-pub proof fn plus_zero(x: Rational) {
-  claim x.plus(zero()) == x and zero().plus(x) == x
-
-  same_value(written(x).plus(over(0, 1)), written(x))
-  same_value(over(0, 1).plus(written(x)), written(x))
-}
+pub proof fn plus_zero(x: Rational) { claim x.plus(zero()) == x and zero().plus(x) == x }
 
 pub proof fn sums_join(xs: [Rational], ys: [Rational]) {
   claim sum(xs + ys) == sum(xs).plus(sum(ys))
@@ -327,7 +308,6 @@ pub proof fn sums_join(xs: [Rational], ys: [Rational]) {
   if ys.last() is some(last) {
     rest = ys[..ys.size - 1]
     sums_join(xs, rest)
-    prove (xs + ys)[..(xs + ys).size - 1] == xs + rest
     (a, b, c) = (written(sum(xs)), written(sum(rest)), written(last))
     same_value(a.plus(b).plus(c), a.plus(b.plus(c)))
   } else {
