@@ -17,8 +17,6 @@ import ./polynomial { Polynomial }
 import ./rational { mix, ratio }
 import ./run as runs
 
-pub type Source = formula.Source
-
 pub type Fraction = fractions.Fraction
 pub type ZeroDenominator = fractions.ZeroDenominator
 pub type Request = machine.Request
@@ -31,6 +29,7 @@ pub type NotRequested = runs.NotRequested
 
 // These are for claims alone.
 pub type World = formula.World
+pub type Source = formula.Source
 pub type Rational = rational.Rational
 
 // A description of a coin. It never changes, and is cheap to copy. If it's used twice in a larger

@@ -166,27 +166,3 @@ fn call(edit frames: List<Frame>, part: Plan, take frame: Frame) -> Move {
   frames.push(frame)
   :toss(part)
 }
-
-pub proof fn a_draw_keeps_the_chance(machine: Machine, world: World) {
-  require machine.position is not :landed(_)
-  claim machine.chance(world) == mix(
-    machine.position.chance_of_draw(world),
-    machine.chance_after(true, world),
-    machine.chance_after(false, world),
-  )
-
-  if machine.position is :comparing(chance) {
-    chances.a_fair_bit_keeps_the_value(chance)
-    through_a_mix(
-      machine.frames,
-      ratio(1, 2),
-      chance.value_after(true),
-      chance.value_after(false),
-      world,
-    )
-  } else {
-    draw = machine.position.chance_of_draw(world)
-    rational.plain_mixes(draw, draw)
-    through_a_mix(machine.frames, draw, certainty(true), certainty(false), world)
-  }
-}

@@ -1,3 +1,5 @@
+// Why the machine keeps to its plan's chance, and why it can't spin between draws.
+
 part of machine
 
 // The chance that a frame's step lands heads, once its part has landed on this side.
@@ -128,6 +130,30 @@ proof fn frame_goes_on(frame: Frame, is_heads: Bool, world: World) {
 
   if frame is :trying(race, _) { a_round_keeps_the_chance(race, world) }
   if frame is :at_trial(part, k) { a_trial_keeps_the_chance(part.chance(world), k + 1, world) }
+}
+
+pub proof fn a_draw_keeps_the_chance(machine: Machine, world: World) {
+  require machine.position is not :landed(_)
+  claim machine.chance(world) == mix(
+    machine.position.chance_of_draw(world),
+    machine.chance_after(true, world),
+    machine.chance_after(false, world),
+  )
+
+  if machine.position is :comparing(chance) {
+    chances.a_fair_bit_keeps_the_value(chance)
+    through_a_mix(
+      machine.frames,
+      ratio(1, 2),
+      chance.value_after(true),
+      chance.value_after(false),
+      world,
+    )
+  } else {
+    draw = machine.position.chance_of_draw(world)
+    rational.plain_mixes(draw, draw)
+    through_a_mix(machine.frames, draw, certainty(true), certainty(false), world)
+  }
 }
 
 // Why `advance` ends. It unwinds its stack until it comes to a plan that isn't certain, and then

@@ -1,3 +1,5 @@
+// The laws of rational numbers that the other proofs use.
+
 part of rational
 
 // Euclid's method, which finds the number's continued fraction and then multiplies it out.
