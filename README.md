@@ -88,22 +88,52 @@ If `draw` fails, the failure passes to you, and a `Run` still needs that same dr
   comes to 0/0 for your sources, it never lands.
 
 ## What's proved and what's tested
-Proved, for calls that return:
-- A fair bit never shifts a known chance: the two chances that it can leave average exactly to the
-  one before, and at least one of them is certain.
-- `constant` and `bernstein` accept exactly the coefficients from 0 to 1 (and `bernstein` needs at
-  least one). `mixture` accepts no weight outside that range.
-- `resume` takes from the budget exactly the flips and fair bits that it adds to the cost. It only
-  pauses at a draw that the budget doesn't cover, and a run that starts at such a draw is unchanged.
-- `answer` accepts only the draw that the run needs, and adds 1 to that source's cost and no other.
-  A refused answer changes nothing.
+### Proved
+These hold for calls that return, and take the `big` library's claims as given. The claims are on
+the calls in coins.stet and run.stet, and those about several calls are in proved.stet.
 
-Checked on every call: a budget is never negative, reducing a fraction leaves no remainder, and the
-Bernstein coefficients that are found for a polynomial are from 0 to 1.
+- **The odds are exact.** Each call in the first table makes a coin that describes the chance shown
+  there, however it's nested. A run starts with that chance, no draw shifts it on average, and it
+  ends as 1 for heads or 0 for tails. For `polynomial`, that's the chance that your own coefficients
+  give.
+- **Refusals.** Every call but `polynomial` refuses just what the table says. A ratio is only refused
+  as 0/0 if it's 0/0 whatever the sources' chances are. `polynomial` accepts none that's outside 0
+  to 1 for some p.
+- **The cost is what you supplied.** `toss`, `finish`, `resume` and `answer` charge each source, and
+  the fair bits, for just the draws that you gave it. A draw that fails or is refused costs nothing.
+  `add` totals costs source by source.
+- **A budget holds.** `resume` never calls `draw` more often than the budget allows, takes from it
+  exactly what it adds to the cost, and only pauses at a draw that the budget doesn't cover.
+- **A pause changes nothing.** After any pauses or failed draws, a run is just as it would be if
+  `answer` had given it the same draws one by one. `answer` accepts only the draw that the run needs,
+  and changes nothing otherwise. `toss` gives the outcome of one fresh run.
+- **A budget always stops a run.** `start` ends, and so does `resume` if your `draw` does. Any coin or
+  part that hasn't been simplified to a certainty draws at least once, and a coin that has costs
+  nothing.
+- At least half of all fair bits settle the known chance that they're drawn for.
 
-Only tested:
-- **That a whole coin has the chance in the table.** The tests follow every way that the draws can
-  fall, with no sampling. That pins examples of each call to 24 decimal places, and puts bounds on
-  generated combinations, which have to contain their formulas' values.
-- That the cost matches the calls of `draw`, and that pausing doesn't change an outcome.
-- The other refusals, including which polynomials are suitable.
+Where the proof of the odds stops:
+- **It doesn't show that a run lands.** The step from "no draw shifts the chance" to "heads comes up
+  with that chance" is the optional stopping theorem, which needs a run that's sure to land in the
+  end. That's only tested, and it's false of a ratio that's 0/0 for your sources.
+- It covers every rational chance of a source. Irrational ones follow by continuity, which isn't
+  proved.
+- exp(-x) stands for its Taylor series, cut off after any number of terms from 2^64 up. A rate
+  n + f, where n is whole, is proved to give exp(-p)ⁿ exp(-fp).
+- The Bernstein sum is stated as the average of bk, where k counts the heads in n tosses.
+- It can't know whether your draws are fresh and independent, or your fair bits fair.
+
+### Checked on every call
+A budget is never negative, reducing a fraction leaves no remainder, and the Bernstein coefficients
+that are found for a polynomial are from 0 to 1.
+
+### Only tested
+- **That runs land,** and that the proofs' formulas are the usual ones. With no sampling, the tests
+  pin examples of each call to 24 decimal places, and generated coins of up to three steps to a
+  millionth, however slow their ratios are.
+- **That `polynomial` accepts every suitable polynomial,** and raises its degree no further than it
+  has to.
+- Which reason a refusal gives.
+- That a toss stops as early as it can, as a product does at its first tails. Which parts are
+  simplified to a certainty is only proved for the constant 0, and for `times` with it.
+- That fractions are in lowest terms, so that `==` compares their values.
