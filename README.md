@@ -61,7 +61,7 @@ another, and each use of it is an independent toss.
 | `a.scale_odds(c)` | cp / (cp + 1 - p), so c times a's odds | The same |
 | `a.odds_ratio(b)` | The chance whose odds are a's divided by b's | It's plainly 0/0 |
 | `a.exp_minus(r)` | exp(-rp). r is 1 by default | r is negative |
-| `a.bernstein([b0, …, bn])` | The sum of bk C(n, k) pᵏ (1 - p)ⁿ⁻ᵏ | A coefficient is outside 0 to 1 |
+| `a.bernstein([b0, …, bn])` | The sum of bk C(n, k) pᵏ (1 - p)ⁿ⁻ᵏ | A coefficient is outside 0 to 1, or there are none |
 | `a.polynomial([c0, c1, …])` | c0 + c1 p + c2 p² + … | See below |
 
 A refusal is a failure of type `Refusal`, which says why. A polynomial has to be a constant chance,
