@@ -106,6 +106,21 @@ test "a negative weight is refused, and so is a ratio that's plainly 0/0" {
   expect outcome_of(one.odds_ratio(zero), []).is_heads
 }
 
+test "a ratio that's always 0/0 is refused, even if another ratio hides a 0" {
+  zero = constant(fraction(0))
+  one = constant(fraction(1))
+  expect p().scale_odds(fraction(0)).against(q().scale_odds(fraction(0))) fails :zero_over_zero
+  expect zero.against(one).against(zero) fails :zero_over_zero
+  expect one.scale_odds(fraction(2)).odds_ratio(one) fails :zero_over_zero
+}
+
+test "a ratio that only one side can win lands at once" {
+  one = constant(fraction(1))
+  expect outcome_of(one.scale_odds(fraction(1, 10.pow(12))), []).is_heads
+  expect outcome_of(one.scale_odds(fraction(2)).power(10.pow(12)), []).is_heads
+  expect outcome_of(p().scale_odds(fraction(0)).exp_minus(fraction(10.pow(12))), []).is_heads
+}
+
 // Returns the number that has these digits after its decimal point.
 fn point(digits: Str) -> Fraction {
   numerator = Integer.parse_decimal(digits) else panic("not digits")
