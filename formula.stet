@@ -11,14 +11,19 @@ pub spec data World { sources: List<Source>, terms: Int } where terms > u64.max_
 
 pub spec data Source { name: Text, chance: Rational } where chance.is_chance()
 
-// A source that isn't listed never lands heads.
+// A source that isn't listed is a fair coin.
 pub spec fn World.chance_of(self, name: Text) -> Rational {
   opaque
 
-  claim result.is_chance() by { rational.ratio_is_chance(0, 1) }
+  claim result.is_chance() by { rational.ratio_is_chance(1, 2) }
 
-  source = @sources.first_where(source => source.name == name) else return zero()
+  source = @sources.first_where(source => source.name == name) else return ratio(1, 2)
   source.chance
+}
+
+// Whether every source can land either way.
+pub spec fn World.is_uncertain(self) -> Bool {
+  every source in @sources { source.chance.is_uncertain() }
 }
 
 // The chance whose odds are wp to (1 - w)q.

@@ -42,6 +42,13 @@ pub proof fn a_run_ends_as_its_outcome(run: Run, world: World) {
   claim if run.status() is :landed(outcome) { run.chance(world) == certainty(outcome.is_heads) }
 }
 
+// No 0 or 1 is overlooked: a coin that hasn't been simplified to a certainty can land either way,
+// if its sources can. The formulas take 0/0 as 0, so this also rules out a ratio that's always 0/0.
+pub proof fn no_certainty_is_hidden(coin: Coin, world: World) {
+  require world.is_uncertain()
+  claim coin.is_plainly(true) or coin.is_plainly(false) or coin.chance(world).is_uncertain()
+}
+
 // A function that takes a closure is only proved for the closures that it's given. So the rest give
 // it one that may answer anything, or fail at any call.
 

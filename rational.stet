@@ -28,6 +28,9 @@ pub spec fn certainty(is_heads: Bool) -> Rational {
 
 pub spec fn Rational.is_chance(self) -> Bool { 0 <= @numerator <= @denominator }
 
+// Whether it's strictly between 0 and 1.
+pub spec fn Rational.is_uncertain(self) -> Bool { 0 < @numerator < @denominator }
+
 pub spec fn Rational.plus(self, other: Rational) -> Rational {
   opaque
   ratio(
