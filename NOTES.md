@@ -8,6 +8,8 @@
   to 1, but is refused too: it reaches 1 at p = 1/2, and no method can make such a coin.
 - **May a mixture's weights add up to less than 1?** No. The missing share could be taken as tails,
   but then a mistyped weight would silently change the odds.
+- **What is p / (p + 0) if p turns out to be 0?** It's taken as 1, which it is for every other p, and
+  so costs no flips. The alternative is to flip until p lands heads, which may be never.
 - **Does "resumable" mean across processes?** It's taken to mean within one. A run is a value in
   memory, with no format of its own.
 
@@ -24,8 +26,9 @@
 - Sources with the same name are the same source, and share one line of the cost.
 - A run asks for no draw for a part that's plainly certain, so `p` times the constant 0 lands tails
   at no cost. Every other part draws at least once, so a budget can always stop a run.
-- A ratio is "plainly 0/0" if both of its sides reduce to the constant 0, as a product with 0 does.
-  A ratio inside it isn't always reduced. Any other 0/0 is accepted, and never lands.
+- A coin is "plainly" 0 or 1, and a ratio "plainly 0/0", if it's so whenever every source's chance is
+  strictly between 0 and 1. A ratio with one side that's plainly 0 lands on the other at once. Any
+  other ratio that comes to 0/0, because a source's chance is 0 or 1, never lands.
 - A polynomial is judged for every chance from 0 to 1, even if its coin can't have them all. So 2p is
   refused even for a coin that's known to be below 1/2.
 - An empty product is 1, and so is any coin to the power 0. An empty mixture or polynomial is refused.

@@ -85,7 +85,8 @@ If `draw` fails, the failure passes to you, and a `Run` still needs that same dr
 - **Resume a paused run, and don't replace it.** Dropping slow runs favors whichever side is quicker
   to reach, and the odds are then no longer exact.
 - **Give a ratio a budget** if its chances may both be tiny. It takes longer as they shrink, and if it
-  comes to 0/0 for your sources, it never lands.
+  comes to 0/0 for your sources, it never lands. But one such as p / (p + 0), which only one side can
+  win, lands at once.
 
 ## What's proved and what's tested
 ### Proved

@@ -34,7 +34,7 @@ pub type Rational = rational.Rational
 
 // A description of a coin. It never changes, and is cheap to copy. If it's used twice in a larger
 // coin, each use is a separate, independent toss.
-pub type Coin { plan: Plan }
+pub type Coin { internal plan: Plan }
 
 // The chance of heads that a coin describes, if its sources have the chances in this world.
 pub spec fn Coin.chance(self, world: World) -> Rational { @plan.chance(world) }
@@ -45,7 +45,12 @@ pub spec fn Coin.is_plainly(self, side: Bool) -> Bool {
     every world: World { @chance(world) == rational.certainty(side) }
   }
 
-  @plan.value is :certain(certain) and certain == side
+  @plan.is_always(side)
+}
+
+// Whether a coin's chance is x / (x + y). Where that's 0/0, it's 0 unless the coin is plainly 1.
+pub spec fn Coin.has_odds(self, x: Rational, y: Rational, world: World) -> Bool {
+  @plan.has_odds(x, y, world)
 }
 
 // Why a description isn't a coin.
@@ -190,17 +195,23 @@ pub fn mixture(parts: [(Fraction, Coin)]) -> Coin fails Refusal {
 
 // cp / (cp + q), where c is the weight: the coin whose odds are cp to q. This is the "two-coin"
 // method. It takes (c + 1) / (cp + q) tosses of the two on average, so never lands if cp + q is 0.
+// But if one side is plainly 0, the other wins with no toss.
 pub fn Coin.against(self, other: Coin, weight: Fraction = fractions.one()) -> Coin fails Refusal {
   spec is_undefined = other.is_plainly(false) and (@is_plainly(false) or weight.is_zero())
 
   claim fails == (weight.is_negative() or is_undefined)
   claim if succeeds {
     every world: World {
-      result.chance(world)
-        == rational.share(weight.value().times(@chance(world)), other.chance(world))
+      result.has_odds(weight.value().times(@chance(world)), other.chance(world), world)
     }
   } by {
     rational.weighted_share(
+      weight.numerator.value(),
+      weight.denominator.value(),
+      @chance(world),
+      other.chance(world),
+    )
+    rational.weighted_zeros(
       weight.numerator.value(),
       weight.denominator.value(),
       @chance(world),
@@ -218,7 +229,7 @@ pub fn Coin.scale_odds(self, factor: Fraction) -> Coin fails Refusal {
   claim if succeeds {
     every world: World {
       p = @chance(world)
-      result.chance(world) == rational.share(factor.value().times(p), p.complement())
+      result.has_odds(factor.value().times(p), p.complement(), world)
     }
   }
 
@@ -226,13 +237,14 @@ pub fn Coin.scale_odds(self, factor: Fraction) -> Coin fails Refusal {
 }
 
 // p(1 - q) / (p(1 - q) + (1 - p)q): the coin whose odds are this one's divided by the other's. It
-// tosses both until they differ, so it never lands if p and q are both 0 or both 1.
+// tosses both until they differ, so it never lands if p and q are both 0 or both 1. But if either
+// is plainly 0 or 1, neither is tossed.
 pub fn Coin.odds_ratio(self, other: Coin) -> Coin fails Refusal {
   claim fails == any side: Bool { @is_plainly(side) and other.is_plainly(side) }
   claim if succeeds {
     every world: World {
       (p, q) = (@chance(world), other.chance(world))
-      result.chance(world) == rational.share(p.times(q.complement()), p.complement().times(q))
+      result.has_odds(p.times(q.complement()), p.complement().times(q), world)
     }
   }
 

@@ -5,7 +5,7 @@ part proofs/machine
 
 import ./chance as chances { Chance }
 import ./formula { World }
-import ./plan as plans { Branch, Count, Plan, Race, Series }
+import ./plan as plans { Branch, Count, Known, Plan, Race, Series }
 import ./rational { Rational, certainty, mix, ratio }
 
 // A draw that a run needs: a fresh flip of the source with this name, or a fresh fair bit.
@@ -109,7 +109,7 @@ fn advance(edit frames: List<Frame>, take first: Move) -> Position {
       :toss(plan) => match plan.value {
         :certain(side) => :report(side)
         :source(name) => return :flipping(name)
-        :known(chance) => return :comparing(chance)
+        :known(Known { chance }) => return :comparing(chance)
         :branch(Branch { selector, if_heads, if_tails }) =>
           call(edit frames, selector, :branching(if_heads, if_tails))
         :race(race) => call(edit frames, race.pick, :picking(race))

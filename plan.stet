@@ -16,13 +16,15 @@ pub type Plan = Frozen<Step>
 pub type Step =
   | certain(Bool)
   | source(Text)
-  | known(Chance)
+  | known(Known)
   | branch(Branch)
   | race(Race)
   | series(Series)
   | count(Count)
 
 pub spec fn Step.is_certain(self) -> Bool { self is :certain(_) }
+
+pub spec fn Step.is_always(self, side: Bool) -> Bool { self is :certain(only) and only == side }
 
 // The chance that a plan describes. The functions here claim what it is for the plans that they
 // make, and the machine claims that it keeps to it.
@@ -34,7 +36,7 @@ pub spec fn Step.chance(self, world: World) -> Rational {
   match self {
     :certain(side) => certainty(side)
     :source(name) => world.chance_of(name)
-    :known(chance) => chance.value()
+    :known(known) => known.chance.value()
     :branch(Branch { selector, if_heads, if_tails }) =>
       mix(selector.chance(world), if_heads.chance(world), if_tails.chance(world))
     :race(race) => race.chance(world)
@@ -43,12 +45,25 @@ pub spec fn Step.chance(self, world: World) -> Rational {
   }
 }
 
+// Whether a plan's odds are x to y. The formulas take 0/0 as 0, but a ratio that could only ever
+// land heads is taken as 1.
+pub spec fn Step.has_odds(self, x: Rational, y: Rational, world: World) -> Bool {
+  @chance(world) == rational.share(x, y)
+    or (x == rational.zero() and y == rational.zero() and @is_always(true))
+}
+
+pub type Known { pub readonly chance: Chance }
+  claim @chance.certain_side() is none
+
 pub type Branch {
   pub readonly selector: Plan,
   pub readonly if_heads: Plan,
   pub readonly if_tails: Plan,
 }
   claim not @selector.is_certain()
+  claim every side: Bool {
+    not (@if_heads.is_always(side) and @if_tails.is_always(side))
+  }
 
 pub type Series { pub readonly part: Plan }
   claim @part.value is not :certain(false)
@@ -58,9 +73,10 @@ pub type Series { pub readonly part: Plan }
 // p and q, the odds of heads are wp to (1 - w)q.
 pub type Race { pub readonly pick: Plan, pub readonly if_heads: Plan, pub readonly if_tails: Plan }
   // Every round draws, so even a race that never ends runs out of budget.
-  claim if @pick.value is :certain(side) {
-    not (if side { @if_heads } else { @if_tails }).is_certain()
-  }
+  claim not @pick.is_certain()
+
+  // Either side can win.
+  claim not @if_heads.is_always(false) and not @if_tails.is_always(false)
 
 pub spec fn Race.chance(self, world: World) -> Rational {
   claim result.is_chance()
@@ -77,6 +93,9 @@ pub fn Race.entrant(self, side: Bool) -> Plan {
 pub type Count { pub readonly part: Plan, rows: Frozen<List<Row>> }
   claim not @part.is_certain()
   claim @rows.value.size >= 2 and has_true_repeats(@rows.value)
+  claim every side: Bool {
+    any row in @rows.value { not row.plan.is_always(side) }
+  }
 
 pub spec fn Count.chances(self, world: World) -> [Rational] {
   claim every value in result { value.is_chance() }
@@ -138,7 +157,8 @@ pub fn source(name: Str) -> Plan {
 pub fn known(chance: Chance) -> Plan {
   claim every world: World { result.chance(world) == chance.value() }
 
-  if chance.certain_side() is some(side) { certain(side) } else { Frozen.of(Step.known(chance)) }
+  if chance.certain_side() is some(side) { return certain(side) }
+  Frozen.of(Step.known(Known { chance }))
 }
 
 // Tosses the selector, and then lands as one of the other two does.
@@ -260,26 +280,34 @@ fn total_weight(shares: [Share]) -> Nat {
   total
 }
 
-// Returns none if it's plain that no round could ever end the race.
+// Returns none if neither side can win. A race that only one side can win isn't run.
 pub fn race(pick: Plan, if_heads: Plan, if_tails: Plan) -> Plan? {
   claim if result is some(plan) {
     every world: World {
-      plan.chance(world)
-        == formula.race(pick.chance(world), if_heads.chance(world), if_tails.chance(world))
+      w = pick.chance(world)
+      plan.has_odds(
+        w.times(if_heads.chance(world)),
+        w.complement().times(if_tails.chance(world)),
+        world,
+      )
     }
   } by {
-    rational.plain_shares()
+    rational.plain_shares(pick.chance(world).times(if_heads.chance(world)))
+    rational.plain_shares(pick.chance(world).complement().times(if_tails.chance(world)))
+    rational.plain_products(pick.chance(world))
+    rational.plain_products(pick.chance(world).complement())
     rational.plain_products(if_heads.chance(world))
     rational.plain_products(if_tails.chance(world))
   }
 
-  if certain_side(if_heads) == false and certain_side(if_tails) == false { return none }
-  if certain_side(pick) is some(side)
-      and certain_side(if side { if_heads } else { if_tails }) is some(wins) {
-    return if wins { certain(side) } else { none }
+  heads_can_win = certain_side(pick) != false and certain_side(if_heads) != false
+  tails_can_win = certain_side(pick) != true and certain_side(if_tails) != false
+  match (heads_can_win, tails_can_win) {
+    (true, true) => Frozen.of(Step.race(Race { pick, if_heads, if_tails }))
+    (true, false) => certain(true)
+    (false, true) => certain(false)
+    (false, false) => none
   }
-
-  Frozen.of(Step.race(Race { pick, if_heads, if_tails }))
 }
 
 // Lands heads with chance exp(-p), by von Neumann's method. Trial k succeeds with chance p/k, so
@@ -325,8 +353,11 @@ pub fn count(part: Plan, chances: [Chance]) -> Plan {
   for k in reverse 0..last {
     invariant has_true_repeats(rows)
     invariant every j in 0..k { rows[j].repeats == 0 }
+    invariant every side: Bool {
+      if every j in k..=last { rows[j].plan.is_always(side) } { rows[k].repeats == last - k }
+    }
 
-    if chances[k] == chances[k + 1] { rows[k].repeats = rows[k + 1].repeats + 1 }
+    if rows[k].plan == rows[k + 1].plan { rows[k].repeats = rows[k + 1].repeats + 1 }
   }
 
   prove every world: World { rows.map(row => row.plan.chance(world)) == values }

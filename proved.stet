@@ -3,6 +3,7 @@
 
 import ./coins { Budget, Coin, NotRequested, Outcome, Request, Run, World }
 import ./machine
+import ./plan as plans
 import ./rational { Rational, certainty, mix, ratio }
 
 // A run's chance starts as its coin's, no draw changes it on average, and it ends as 1 for heads or
@@ -47,6 +48,8 @@ pub proof fn a_run_ends_as_its_outcome(run: Run, world: World) {
 pub proof fn no_certainty_is_hidden(coin: Coin, world: World) {
   require world.is_uncertain()
   claim coin.is_plainly(true) or coin.is_plainly(false) or coin.chance(world).is_uncertain()
+
+  plans.no_certainty_is_hidden(coin.plan, world)
 }
 
 // A function that takes a closure is only proved for the closures that it's given. So the rest give

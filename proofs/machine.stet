@@ -95,7 +95,7 @@ spec fn starts_well(plan: Plan, world: World) -> Bool {
   match plan.value {
     :certain(side) => chance == certainty(side)
     :source(name) => chance == world.chance_of(name)
-    :known(known) => chance == known.value()
+    :known(known) => chance == known.chance.value()
     :branch(Branch { selector, if_heads, if_tails }) =>
       chance == Frame.branching(if_heads, if_tails).mixed(selector.chance(world), world)
     :race(race) => chance == Frame.picking(race).mixed(race.pick.chance(world), world)
@@ -166,11 +166,7 @@ spec fn lead(plan: Plan) -> Int {
   match plan.value {
     :certain(_) | :source(_) | :known(_) => 0
     :branch(branch) => 1 + lead(branch.selector)
-    :race(race) => match race.pick.value {
-      :certain(true) => 3 + lead(race.if_heads)
-      :certain(false) => 3 + lead(race.if_tails)
-      else => 1 + lead(race.pick)
-    }
+    :race(race) => 1 + lead(race.pick)
     :series(series) => if series.part.is_certain() { 4 } else { 1 + lead(series.part) }
     :count(count) => 1 + lead(count.part)
   }

@@ -297,9 +297,103 @@ pub proof fn weighted_share(n: Int, d: Int, p: Rational, q: Rational) {
   share_of_written(over(n, d).times(a), b, heads, tails, d * a.bottom * b.bottom)
 }
 
-pub proof fn plain_shares() {
-  claim share(one(), zero()) == one() and share(zero(), one()) == zero()
+// It also leaves a side at 0 only if it was.
+pub proof fn weighted_zeros(n: Int, d: Int, p: Rational, q: Rational) {
+  require n >= 0, d > 0
+
+  spec pick = ratio(n, n + d)
+  claim if pick.times(p) == zero() { ratio(n, d).times(p) == zero() }
+  claim if pick.complement().times(q) == zero() { q == zero() }
+
+  complement_of_ratio(n, n + d)
+  zero_product(n, n + d, p)
+  zero_product(n, d, p)
+  zero_product(d, n + d, q)
+}
+
+proof fn zero_product(n: Int, d: Int, x: Rational) {
+  require d > 0
+  claim (ratio(n, d).times(x) == zero()) == (n == 0 or x == zero())
+
+  product = over(n, d).times(written(x))
+  ends_of_ratio(product.top, product.bottom)
+  ends_of_ratio(x.numerator, x.denominator)
+}
+
+pub proof fn plain_shares(x: Rational) {
+  require x.is_chance()
+  claim share(zero(), x) == zero() and (x == zero() or share(x, zero()) == one())
   claim one().complement() == zero() and zero().complement() == one()
+
+  is_its_ratio(x)
+  same_ratio(0, 1, 0, x.denominator)
+  share_of_ratios(x.numerator, 0, x.denominator)
+  share_of_ratios(0, x.numerator, x.denominator)
+  if x.numerator > 0 {
+    same_ratio(x.numerator, x.numerator, 1, 1)
+    same_ratio(0, x.numerator, 0, 1)
+  }
+}
+
+// When a number is 0, 1 or in between.
+pub proof fn ends_of_ratio(n: Int, d: Int) {
+  require d > 0
+  claim (ratio(n, d) == zero()) == (n == 0) and (ratio(n, d) == one()) == (n == d)
+  claim ratio(n, d).is_uncertain() == (0 < n < d)
+
+  same_ratio(n, d, 0, 1)
+  same_ratio(n, d, 1, 1)
+}
+
+pub proof fn ends_of_chance(x: Rational) {
+  require x.is_chance()
+  claim x.is_uncertain() == (x != zero() and x != one())
+
+  is_its_ratio(x)
+  ends_of_ratio(x.numerator, x.denominator)
+}
+
+pub proof fn ends_of_mix(w: Rational, a: Rational, b: Rational, side: Bool) {
+  require w.is_uncertain(), a.is_chance(), b.is_chance()
+  claim if mix(w, a, b) == certainty(side) { a == certainty(side) and b == certainty(side) }
+
+  (v, p, q) = (written(w), written(a), written(b))
+  whole = v.mix(p, q)
+  ends_of_ratio(whole.top, whole.bottom)
+  ends_of_ratio(p.top, p.bottom)
+  ends_of_ratio(q.top, q.bottom)
+  (x, y) = if side { (p.bottom - p.top, q.bottom - q.top) } else { (p.top, q.top) }
+  prove v.top * x * q.bottom >= x and (v.bottom - v.top) * y * p.bottom >= y
+  prove (if side { whole.bottom - whole.top } else { whole.top })
+    == v.top * x * q.bottom + (v.bottom - v.top) * y * p.bottom
+}
+
+pub proof fn complement_is_uncertain(x: Rational) {
+  require x.is_uncertain()
+  claim x.complement().is_uncertain()
+
+  rest = written(x).complement()
+  ends_of_ratio(rest.top, rest.bottom)
+}
+
+pub proof fn product_is_uncertain(x: Rational, y: Rational) {
+  require x.is_chance(), y.is_chance(), x != zero(), y != zero()
+  require x.is_uncertain() or y.is_uncertain()
+  claim x.times(y).is_uncertain()
+
+  product = written(x).times(written(y))
+  ends_of_ratio(x.numerator, x.denominator)
+  ends_of_ratio(y.numerator, y.denominator)
+  ends_of_ratio(product.top, product.bottom)
+}
+
+pub proof fn share_is_uncertain(x: Rational, y: Rational) {
+  require x.is_uncertain(), y.is_uncertain()
+  claim share(x, y).is_uncertain()
+
+  (heads, tails) = (x.numerator * y.denominator, y.numerator * x.denominator)
+  share_of_written(written(x), written(y), heads, tails, x.denominator * y.denominator)
+  ends_of_ratio(heads, heads + tails)
 }
 
 pub proof fn plus_zero(x: Rational) { claim x.plus(zero()) == x and zero().plus(x) == x }
