@@ -5,12 +5,10 @@
 
 pub module
 
-part proofs/coins
-
 import big { Integer, Nat }
 import ./chance { Chance }
 import ./formula
-import ./fraction as fractions { Scaled, values_of }
+import ./fraction as fractions { values_of }
 import ./machine { Machine }
 import ./plan as plans { Plan, Share }
 import ./polynomial { Polynomial }
@@ -164,33 +162,25 @@ pub fn mixture(parts: [(Fraction, Coin)]) -> Coin fails Refusal {
     every world: World { result.chance(world) == weighted_sum(parts, world) }
   }
 
-  weights = parts.map(((weight, _)) => weight)
-  _ = to_chances(weights)
-  Scaled { numerators, denominator } = fractions.over_one_denominator(weights)
-  var shares = List<Share>(), total = Integer.from_int(0)
-  proof no_shares(denominator.value())
-  for index, numerator in numerators {
-    invariant total.value() == plans.weight_of(shares)
-    invariant are_shares_of(shares, parts[..index], denominator.value())
-
-    share = Share { weight: numerator.magnitude, plan: parts[index].1.plan }
-    proof one_more_share(shares, share, parts[..index], parts[index], denominator.value())
-    if not numerator.is_zero() { shares.push(share) }
-    total = total.add(numerator)
-  }
-
+  shares = parts.map(((weight, coin)) => Share { weight, plan: coin.plan })
+  for share in shares { _ = to_chance(share.weight) }
+  whole = plans.pool(shares)
   proof {
-    total.equals_by_value(denominator)
-    rational.same_ratio(total.value(), denominator.value(), 1, 1)
+    prove plans.weights(shares) == parts.map(part => part.0.value())
+    prove every world: World {
+      plans.weighted(shares, world) == parts.map(part => part.0.value().times(part.1.chance(world)))
+    }
+
+    rational.ends_of_ratio(whole.weight.numerator.value(), whole.weight.denominator.value())
   }
 
-  if total != denominator { fail :weights_total(fractions.reduced(total, denominator)) }
-  plan = plans.pick(shares)
-  prove every world: World { plan.chance(world) == weighted_sum(parts, world) } by {
-    rational.scale_cancels(total.value(), plan.chance(world), weighted_sum(parts, world))
+  total = whole.weight
+  if total.numerator.compare(total.denominator) != 0 { fail :weights_total(total) }
+  prove every world: World { whole.weighted(world) == whole.plan.chance(world) } by {
+    rational.plain_products(whole.plan.chance(world))
   }
 
-  Coin { plan }
+  Coin { plan: whole.plan }
 }
 
 // cp / (cp + q), where c is the weight: the coin whose odds are cp to q. This is the "two-coin"

@@ -61,6 +61,14 @@ internal fn over_one_denominator(values: [Fraction]) -> Scaled {
 internal fn reduced(numerator: Integer, denominator: Integer) -> Fraction {
   proved require denominator.value() > 0
   claim result.is_ratio(numerator.value(), denominator.value())
+  claim result.value() == ratio(numerator.value(), denominator.value()) by {
+    rational.same_ratio(
+      result.numerator.value(),
+      result.denominator.value(),
+      numerator.value(),
+      denominator.value(),
+    )
+  }
 
   common = numerator.magnitude.gcd(denominator.magnitude).to_integer()
   Fraction {

@@ -5,9 +5,10 @@
 
 part proofs/plan
 
-import big { Nat }
+import big { Integer, Nat }
 import ./chance { Chance }
 import ./formula { World }
+import ./fraction as fractions { Fraction }
 import ./rational { Rational, certainty, mix, ratio }
 
 // A plan's parts are shared, and not copied.
@@ -222,62 +223,82 @@ pub fn power(plan: Plan, count: Nat) -> Plan {
   result
 }
 
-pub data Share { weight: Nat, plan: Plan }
+// A part of a mixture.
+pub data Share { weight: Fraction, plan: Plan }
 
-pub spec fn weight_of(shares: [Share]) -> Int { shares.sum(share => share.weight.value()) }
+pub spec fn Share.weighted(self, world: World) -> Rational {
+  @weight.value().times(@plan.chance(world))
+}
 
-// Each share's weight times its chance.
+pub spec fn weights(shares: [Share]) -> [Rational] { shares.map(share => share.weight.value()) }
+
 pub spec fn weighted(shares: [Share], world: World) -> [Rational] {
-  shares.map(share => ratio(share.weight.value(), 1).times(share.plan.chance(world)))
+  shares.map(share => share.weighted(world))
 }
 
-// Tosses one of these plans, picked in proportion to its weight, which mustn't be 0. Halving the
-// list at each choice keeps the fair bits to about twice the logarithm of its size.
-pub fn pick(shares: [Share]) -> Plan {
-  require shares.size > 0
+// Returns one share that stands for all of these. It has their total weight, and tosses one of
+// their plans, picked in proportion to its weight.
+//
+// Halving the list at each choice keeps the fair bits to about twice the logarithm of its size.
+// Each half has its own denominator, since one for all the weights can be as long as the whole
+// list.
+pub fn pool(shares: [Share]) -> Share {
+  proved require every share in shares { not share.weight.is_negative() }
   decreases shares.size
+  claim not result.weight.is_negative()
+  claim result.weight.value() == rational.sum(weights(shares)) by {
+    rational.sum_by_halves(weights(shares))
+  }
+
   claim every world: World {
-    ratio(weight_of(shares), 1).times(result.chance(world)) == rational.sum(weighted(shares, world))
-  }
-
-  if shares is [only] {
-    prove every world: World {
-      rational.sum(weighted(shares, world)) == weighted(shares, world)[0]
-    } by {
-      rational.plus_zero(weighted(shares, world)[0])
-    }
-
-    return only.plan
-  }
-
-  first = shares[..shares.size / 2]
-  rest = shares[shares.size / 2..]
-  odds = Chance.from_odds(total_weight(first), total_weight(rest))
-  (if_heads, if_tails) = (pick(first), pick(rest))
-  prove every world: World {
-    ratio(weight_of(shares), 1)
-        .times(mix(odds.value(), if_heads.chance(world), if_tails.chance(world)))
-      == rational.sum(weighted(shares, world))
+    result.weighted(world) == rational.sum(weighted(shares, world))
   } by {
-    prove weighted(shares, world) == weighted(first, world) + weighted(rest, world)
-    rational.sums_join(weighted(first, world), weighted(rest, world))
-    rational.weighted_mix(
-      weight_of(first),
-      weight_of(rest),
-      if_heads.chance(world),
-      if_tails.chance(world),
-    )
+    rational.sum_by_halves(weighted(shares, world))
   }
 
-  branch(known(odds), if_heads, if_tails)
+  match shares {
+    [] => Share {
+      weight: fractions.reduced(Integer.from_int(0), Integer.from_int(1)),
+      plan: certain(false),
+    }
+    [only] => only
+    else => pool_two(pool(shares[..shares.size / 2]), pool(shares[shares.size / 2..]))
+  }
 }
 
-fn total_weight(shares: [Share]) -> Nat {
-  claim result.value() == weight_of(shares)
+fn pool_two(first: Share, second: Share) -> Share {
+  proved require not first.weight.is_negative() and not second.weight.is_negative()
+  spec a = first.weight.numerator.value()
+  spec b = first.weight.denominator.value()
+  spec c = second.weight.numerator.value()
+  spec d = second.weight.denominator.value()
 
-  var total = Nat.zero()
-  for share in shares { total = total.add(share.weight) }
-  total
+  claim not result.weight.is_negative()
+  claim result.weight.value() == first.weight.value().plus(second.weight.value()) by {
+    rational.plus_of_ratios(a, b, c, d)
+    rational.plus_zero(second.weight.value())
+  }
+
+  claim every world: World {
+    result.weighted(world) == first.weighted(world).plus(second.weighted(world))
+  } by {
+    rational.weighted_mix(a, b, c, d, first.plan.chance(world), second.plan.chance(world))
+    rational.plain_products(first.plan.chance(world))
+    rational.plus_zero(second.weighted(world))
+  }
+
+  proof rational.ends_of_ratio(a, b)
+  if first.weight.numerator.is_zero() { return second }
+  heads = first.weight.numerator.mul(second.weight.denominator)
+  tails = second.weight.numerator.mul(first.weight.denominator)
+  odds = Chance.from_odds(heads.magnitude, tails.magnitude)
+  Share {
+    weight: fractions.reduced(
+      heads.add(tails),
+      first.weight.denominator.mul(second.weight.denominator),
+    ),
+    plan: branch(known(odds), first.plan, second.plan),
+  }
 }
 
 // Returns none if neither side can win. A race that only one side can win isn't run.

@@ -398,7 +398,7 @@ pub proof fn share_is_uncertain(x: Rational, y: Rational) {
 
 pub proof fn plus_zero(x: Rational) { claim x.plus(zero()) == x and zero().plus(x) == x }
 
-pub proof fn sums_join(xs: [Rational], ys: [Rational]) {
+proof fn sums_join(xs: [Rational], ys: [Rational]) {
   claim sum(xs + ys) == sum(xs).plus(sum(ys))
 
   if ys.last() is some(last) {
@@ -411,42 +411,32 @@ pub proof fn sums_join(xs: [Rational], ys: [Rational]) {
   }
 }
 
-pub proof fn numerators_add(a: Int, b: Int, d: Int) {
-  require d > 0
-  claim ratio(a, d).plus(ratio(b, d)) == ratio(a + b, d)
+pub proof fn sum_by_halves(xs: [Rational]) {
+  claim sum(xs) == sum(xs[..xs.size / 2]).plus(sum(xs[xs.size / 2..]))
+  claim if xs is [only] { sum(xs) == only }
 
-  same_value(over(a, d).plus(over(b, d)), over(a + b, d))
+  sums_join(xs[..xs.size / 2], xs[xs.size / 2..])
+  if xs is [only] { plus_zero(only) }
 }
 
-// Choosing between x and y with the odds a to b gives their weighted average.
-pub proof fn weighted_mix(a: Int, b: Int, x: Rational, y: Rational) {
-  require a + b > 0
-  claim ratio(a + b, 1).times(mix(ratio(a, a + b), x, y))
-    == ratio(a, 1).times(x).plus(ratio(b, 1).times(y))
+// Choosing between x and y with the odds a/b to c/d gives their weighted average.
+pub proof fn weighted_mix(a: Int, b: Int, c: Int, d: Int, x: Rational, y: Rational) {
+  require b > 0, d > 0
+
+  spec total = a * d + c * b
+  claim if total > 0 {
+    ratio(total, b * d).times(mix(ratio(a * d, total), x, y))
+      == ratio(a, b).times(x).plus(ratio(c, d).times(y))
+  }
 
   (p, q) = (written(x), written(y))
-  same_value(
-    over(a + b, 1).times(over(a, a + b).mix(p, q)),
-    over(a, 1).times(p).plus(over(b, 1).times(q)),
-  )
-}
-
-// Adding n/d times x to a total adds n times x to d times that total.
-pub proof fn scaled_total(total: Rational, n: Int, d: Int, x: Rational) {
-  require d > 0
-  claim ratio(d, 1).times(total.plus(ratio(n, d).times(x)))
-    == ratio(d, 1).times(total).plus(ratio(n, 1).times(x))
-
-  (a, b, scale) = (written(total), written(x), over(d, 1))
-  same_value(scale.times(a.plus(over(n, d).times(b))), scale.times(a).plus(over(n, 1).times(b)))
-}
-
-pub proof fn scale_cancels(d: Int, x: Rational, y: Rational) {
-  require d > 0, ratio(d, 1).times(x) == ratio(d, 1).times(y)
-  claim x == y
-
-  same_value(over(1, d).times(over(d, 1).times(written(x))), written(x))
-  same_value(over(1, d).times(over(d, 1).times(written(y))), written(y))
+  if total > 0 {
+    scaled(
+      over(a, b).times(p).plus(over(c, d).times(q)),
+      total,
+      over(total, b * d).times(over(a * d, total).mix(p, q)),
+    )
+  }
 }
 
 // One step of working out a polynomial at h/s, where the rest of it comes to g/(d m).
