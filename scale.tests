@@ -37,3 +37,7 @@ test "any mixture of groups takes memory in step with its size" (seed: Int, digi
 
   expect costs[1] < 2 * costs[0]
 }
+
+test "a long series that adds up to more than 1 is refused promptly" {
+  expect p().polynomial(List.filled_by(401, j => fraction(1, j + 2))) fails :leaves_range
+}
