@@ -41,3 +41,36 @@ test "any mixture of groups takes memory in step with its size" (seed: Int, digi
 test "a long series that adds up to more than 1 is refused promptly" {
   expect p().polynomial(List.filled_by(401, j => fraction(1, j + 2))) fails :leaves_range
 }
+
+type Percent = Int where 1 <= it <= 99
+
+// Each step of big arithmetic allocates its result, so the bytes measure the work on any machine.
+test "the work of judging a polynomial grows more slowly than its length to the fourth" (
+  seed: Int,
+  center: Percent,
+  dips: Bool,
+  is_upside_down: Bool,
+) {
+  set_time_limit(120s)
+
+  // (p - center)^2, moved up or down by a hundredth, and then terms that are too small to matter.
+  bowl = [center * center + if dips { -100 } else { 100 }, -200 * center, 10_000]
+  start = if is_upside_down { [10_000 - bowl[0], -bowl[1], -bowl[2]] } else { bowl }
+  var rng = random.new(seed), costs = List<Int>()
+  for size in [12, 48] {
+    var terms = start.map(n => fraction(n, 10_000))
+    while terms.size < size {
+      terms.push(fraction(2 * rng.below(2) - 1, 10.pow(8) + rng.below(10.pow(8))))
+    }
+
+    costs.push(sim.bytes_allocated(() => {
+      if dips {
+        expect p().polynomial(terms) fails :leaves_range
+      } else {
+        _ = p().polynomial(terms)
+      }
+    }))
+  }
+
+  expect costs[1] < 4.pow(4) * costs[0]
+}
