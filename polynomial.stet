@@ -61,7 +61,7 @@ fn Polynomial.degree(self) -> Int { @numerators.size - 1 }
 pub type Range = suitable | touches | leaves
 
 pub fn Polynomial.range(self) -> Range {
-  // This is much quicker than counting roots, and it settles the constants.
+  // This is the quickest test, and it settles the constants.
   if @fits(@degree()) { return :suitable }
   if @degree() == 0 { return :leaves }
 

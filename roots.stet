@@ -1,4 +1,5 @@
-// Decides exactly how a polynomial behaves strictly between 0 and 1, by Sturm's theorem.
+// Decides exactly how a polynomial behaves strictly between 0 and 1. Halving that range settles all
+// but the close calls, and Sturm's theorem, which is far slower for a long one, settles those.
 //
 // A polynomial here is its whole-number coefficients, with the constant term first and no 0 at the
 // end. The zero polynomial is empty.
@@ -12,6 +13,49 @@ pub type Lowest = positive | zero | negative
 pub fn lowest(polynomial: [Integer]) -> Lowest {
   require polynomial.last() is some(top) and not top.is_zero()
 
+  lowest_by_halves(polynomial, max_halvings) else lowest_by_roots(polynomial)
+}
+
+// This only affects speed. Halving would never end at a root such as 1/3 that only touches 0.
+const max_halvings = 20
+
+// Returns none if it comes to a part of the range that's still unsettled after these halvings.
+fn lowest_by_halves(polynomial: [Integer], halvings: Int) -> Lowest? {
+  decreases halvings
+
+  // These are positive multiples of its Bernstein coefficients, from the last to the first.
+  form = shifted(polynomial.reversed())
+  if form.all(term => not term.negative) { return :positive }
+  if form[0].negative or form[form.size - 1].negative { return :negative }
+  if halvings <= 0 { return none }
+
+  // Each half is stretched over the whole range, as a positive multiple of f(p/2) or f((p + 1)/2).
+  left = List.filled_by(polynomial.size, j => polynomial[j].shl(polynomial.size - 1 - j))
+  right = shifted(left)
+  var found: Lowest = if right[0].is_zero() { :zero } else { :positive }
+  for half in [left, right] {
+    // allow(deep-input): it goes no deeper than max_halvings
+    match try lowest_by_halves(half, halvings - 1) {
+      :negative => return :negative
+      :zero => found = :zero
+      :positive => {}
+    }
+  }
+
+  found
+}
+
+// Returns f(p + 1).
+fn shifted(polynomial: [Integer]) -> List<Integer> {
+  var terms = copy polynomial
+  for start in 0..terms.size {
+    for j in reverse start..terms.size - 1 { terms[j] = terms[j].add(terms[j + 1]) }
+  }
+
+  terms
+}
+
+fn lowest_by_roots(polynomial: [Integer]) -> Lowest {
   inner = without_roots_at_ends(polynomial)
   if inner[0].negative { return :negative }
   roots = count_roots(inner)
