@@ -184,6 +184,62 @@ test "so does a mixture of many parts" (parts: Parts, p: Tenths, q: Tenths) {
 type Overshoot = Int where -3 <= it <= 9
 type Overshoots = List<Overshoot> where it.size <= 5
 
+// Returns the lowest of the polynomial's dips between 0 and 1, or 1 if it has none.
+fn lowest_dip(form: [Int]) -> F64 {
+  values = List.filled_by(601, i => bernstein_at(form, F64(i) / 600.0))
+  var lowest = 1.0
+  for i in 1..600 {
+    if values[i] >= values[i - 1] or values[i] > values[i + 1] { continue }
+    var low = F64(i - 1) / 600.0, high = F64(i + 1) / 600.0
+    for _ in 0..50 {
+      third = (high - low) / 3.0
+      if bernstein_at(form, low + third) < bernstein_at(form, high - third) {
+        high -= third
+      } else {
+        low += third
+      }
+    }
+
+    lowest = min(lowest, bernstein_at(form, low))
+  }
+
+  lowest
+}
+
+// Returns the Bernstein coefficients of a higher degree.
+fn raised(form: [Int], degree: Int) -> List<F64> {
+  var row = form.map(b => F64(b))
+  for n in form.size..=degree {
+    row = List.filled_by(n + 1, k => {
+      (F64(k) * (row.get(k - 1) else 0.0) + F64(n - k) * (row.get(k) else 0.0)) / F64(n)
+    })
+  }
+
+  row
+}
+
+// A coin's states grow with the square of its degree, and some of these would need thousands.
+const solvable_degree = 150
+
+fn expect_verdict(form: [Int], p: Tenths) {
+  margin = min(lowest_dip(form), lowest_dip(form.map(b => 6 - b)))
+  coefficients = expanded(form).map(n => sixths(n))
+  coin = coins.source("p").polynomial(coefficients, solvable_degree) catch coins.Refusal(refusal) {
+    if margin > 1e-12 {
+      expect refusal == :max_degree_exceeded(solvable_degree)
+      expect raised(form, solvable_degree).any(b => b < 0.0 or b > 6.0)
+    } else {
+      expect refusal == if margin < -1e-12 { :leaves_range } else { :touches_certainty }
+      expect Polynomial.new(coefficients).as_chances(max_degree: 300) is none
+    }
+
+    return
+  }
+
+  expect margin > 1e-12
+  expect_chance(coin, bernstein_at(form, F64(p) / 10.0) / 6.0, p, 0)
+}
+
 test "any polynomial either has its chance, or is refused for the right reason" (
   first: Sixths,
   middle: Overshoots,
@@ -191,19 +247,20 @@ test "any polynomial either has its chance, or is refused for the right reason" 
   p: Tenths,
 ) {
   set_time_limit(120s)
-  form = [Int(first)] + middle.map(n => Int(n)) + [Int(last)]
-  inside = List.filled_by(599, i => bernstein_at(form, F64(i + 1) / 600.0) / 6.0)
-  leaves = inside.any(value => value < -1e-12 or value > 1.0 + 1e-12)
-  coefficients = expanded(form).map(n => sixths(n))
-  coin = coins.source("p").polynomial(coefficients) catch coins.Refusal(refusal) {
-    expect refusal == if leaves { :leaves_range } else { :touches_certainty }
-    expect leaves or inside.any(value => value < 1e-5 or value > 1.0 - 1e-5)
-    expect Polynomial.new(coefficients).as_chances(max_degree: 300) is none
-    return
-  }
+  expect_verdict([Int(first)] + middle.map(n => Int(n)) + [Int(last)], p)
+}
 
-  expect not leaves
-  expect_chance(coin, bernstein_at(form, F64(p) / 10.0) / 6.0, p, 0)
+test "so does one that comes very close to 0 or 1" {
+  expect_verdict(each([5, 0, 1, 7, 7, 5], [1, 5, -1, -3, 5], [6, 3, -1, -3, 6]), 3)
+}
+
+test "one that needs 908 tosses has its chance" {
+  set_time_limit(120s)
+  form = [5, 0, 1, 7, 7, 5]
+  coin = coins.source("p").polynomial(expanded(form).map(n => sixths(n)))
+  found = bounds.bounds(coin, _ => 3, bits: 40, max_draws: 2000)
+  (low, high) = (F64(found.low) / F64(found.whole), F64(found.high) / F64(found.whole))
+  expect low <= bernstein_at(form, 0.3) / 6.0 <= high and high - low < 1e-6
 }
 
 // Answers at random, and keeps its own record of what it was asked.
