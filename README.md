@@ -107,7 +107,8 @@ the calls in coins.stet and run.stet, and those about several calls are in prove
   exactly what it adds to the cost, and only pauses at a draw that the budget doesn't cover.
 - **A pause changes nothing.** After any pauses or failed draws, a run is just as it would be if
   `answer` had given it the same draws one by one. `answer` accepts only the draw that the run needs,
-  and changes nothing otherwise. `toss` gives the outcome of one fresh run.
+  and changes nothing otherwise. `toss` gives the outcome of one fresh run, and passes its requests
+  and your draws on unchanged.
 - **A budget always stops a run.** `start` ends, and so does `resume` if your `draw` does. Any coin or
   part that hasn't been simplified to a certainty draws at least once, and a coin that has costs
   nothing.

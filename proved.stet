@@ -93,6 +93,19 @@ pub fn toss_charges_each_source(coin: Coin) -> Outcome fails NoDraw {
   coin.toss(request => supply(request))
 }
 
+// `toss` keeps its run to itself, so this follows the calls: the caller is asked for just what the
+// run needs, and the run gets just what the caller answers.
+pub fn toss_passes_each_draw_on(coin: Coin) -> Outcome fails NoDraw {
+  claim before Supplier.draw(request) {
+    last Run.status returned status and status == :needs(request)
+  }
+
+  claim before machine.Machine.feed(_, draw) { last Supplier.draw returned given and given == draw }
+  claim if succeeds { machine.Machine.feed.calls.size == Supplier.draw.calls.size }
+
+  coin.toss(request => supply(request))
+}
+
 // This counts what the caller is asked for, and not what the run says that it drew.
 pub fn resume_asks_within_the_budget(edit run: Run, edit budget: Budget) fails NoDraw {
   claim Supplier.draw.calls.count(call => call.args.request is :flip(_)) <= old budget.flips
