@@ -31,6 +31,8 @@ type Tally { count: Count, heads: Int = 0, tails: Int = 0 }
 type Move = toss(Plan) | report(Bool)
 
 pub type Machine { pub readonly position: Position, frames: List<Frame> }
+  // It never asks for a fair bit for a chance that's already settled.
+  claim if @position is :comparing(chance) { chance.certain_side() is none }
 
 // The chance that the machine will land heads.
 pub spec fn Machine.chance(self, world: World) -> Rational { chance_at(@frames, @position, world) }
