@@ -1,7 +1,7 @@
 // Rules about several calls together. This file is only here for its proofs, and the package's
 // users can't import it.
 
-import ./coins { Budget, Coin, NotRequested, Outcome, Request, Run, World }
+import ./coins { Budget, Coin, NotRequested, Outcome, Refusal, Request, Run, World }
 import ./machine
 import ./plan as plans
 import ./rational { Rational, certainty, mix, ratio }
@@ -50,6 +50,29 @@ pub proof fn no_certainty_is_hidden(coin: Coin, world: World) {
   claim coin.is_plainly(true) or coin.is_plainly(false) or coin.chance(world).is_uncertain()
 
   plans.no_certainty_is_hidden(coin.plan, world)
+}
+
+// A weight or a rate that's left out is 1.
+
+pub fn a_plain_ratio(a: Coin, b: Coin) -> Coin fails Refusal {
+  claim if succeeds {
+    every world: World { result.has_odds(a.chance(world), b.chance(world), world) }
+  } by {
+    rational.plain_products(a.chance(world))
+  }
+
+  a.against(b)
+}
+
+pub fn a_plain_exponential(coin: Coin) -> Coin fails Refusal {
+  claim succeeds
+      and every world: World { result.chance(world) == world.exp_minus(coin.chance(world)) } by {
+    rational.plain_products(coin.chance(world))
+    rational.plain_products(world.exp_minus(coin.chance(world)))
+    plans.exp_of_zero(world)
+  }
+
+  coin.exp_minus()
 }
 
 // A function that takes a closure is only proved for the closures that it's given. So the rest give

@@ -17,7 +17,7 @@ proof fn repeats_decide(rows: [Row], p: Rational, heads: Int, left: Int, world: 
   }
 }
 
-proof fn exp_of_zero(world: World) {
+pub proof fn exp_of_zero(world: World) {
   claim world.exp_minus(rational.zero()) == rational.one()
 
   rational.plain_products(ratio(1, 1))
