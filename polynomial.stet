@@ -99,14 +99,7 @@ pub fn Polynomial.as_chances(self, max_degree: Int) -> List<Fraction>? {
   form = @form(enough)
   found = List.filled_by(enough + 1, k => fractions.reduced(form.numerator(k), form.denominator))
   proof {
-    prove every k in 0..=enough { values_of(found)[k] == form.coefficient(k) } by {
-      rational.same_ratio(
-        found[k].numerator.value(),
-        found[k].denominator.value(),
-        form.tail(0, k),
-        form.denominator.value(),
-      )
-    }
+    prove every k in 0..=enough { values_of(found)[k] == form.coefficient(k) }
 
     prove every p: Rational {
       formula.bernstein(values_of(found), p) == formula.polynomial(@coefficients(), p)

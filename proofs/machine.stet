@@ -111,7 +111,6 @@ proof fn a_plan_starts_well(plan: Plan, world: World) {
   if plan.value is :race(race) { a_round_keeps_the_chance(race, world) }
   if plan.value is :series(Series { part }) {
     a_trial_keeps_the_chance(part.chance(world), 1, world)
-    rational.plain_products(part.chance(world))
   }
 }
 

@@ -20,7 +20,6 @@ proof fn repeats_decide(rows: [Row], p: Rational, heads: Int, left: Int, world: 
 pub proof fn exp_of_zero(world: World) {
   claim world.exp_minus(rational.zero()) == rational.one()
 
-  rational.plain_products(ratio(1, 1))
   rational.plain_products(world.bracket(rational.zero(), 2))
 }
 
@@ -90,18 +89,14 @@ pub proof fn no_certainty_is_hidden(plan: Plan, world: World) {
 
 proof fn a_source_is_uncertain(name: Text, world: World) {
   require world.is_uncertain()
-  claim world.chance_of(name).is_uncertain() by { unfold world.chance_of(name) }
-
-  rational.ends_of_ratio(1, 2)
+  claim world.chance_of(name).is_uncertain()
 }
 
 proof fn a_race_is_uncertain(w: Rational, p: Rational, q: Rational) {
   require w.is_uncertain(), p.is_chance(), q.is_chance(), p != rational.zero(), q != rational.zero()
   claim formula.race(w, p, q).is_uncertain()
 
-  rational.complement_is_uncertain(w)
   rational.product_is_uncertain(w, p)
-  rational.product_is_uncertain(w.complement(), q)
   rational.share_is_uncertain(w.times(p), w.complement().times(q))
 }
 
@@ -111,15 +106,12 @@ proof fn an_exponential_is_uncertain(x: Rational, world: World) {
   claim world.exp_minus(x).is_uncertain()
 
   (half, third) = (ratio(1, 2).times(x), ratio(1, 3).times(x))
-  rational.product_is_uncertain(ratio(1, 2), x)
-  rational.product_is_uncertain(ratio(1, 3), x)
   rational.trial_mixes(third, world.bracket(x, 4))
   rational.ends_of_mix(third, world.bracket(x, 4).complement(), rational.one(), false)
   rational.product_is_uncertain(half, world.bracket(x, 3))
   rational.complement_is_uncertain(half.times(world.bracket(x, 3)))
   rational.plain_products(x)
   rational.product_is_uncertain(x, world.bracket(x, 2))
-  rational.complement_is_uncertain(x.times(world.bracket(x, 2)))
 }
 
 proof fn ends_of_average(b: [Rational], p: Rational, heads: Int, left: Int, side: Bool) {

@@ -306,8 +306,6 @@ pub proof fn weighted_zeros(n: Int, d: Int, p: Rational, q: Rational) {
   claim if pick.complement().times(q) == zero() { q == zero() }
 
   complement_of_ratio(n, n + d)
-  zero_product(n, n + d, p)
-  zero_product(n, d, p)
   zero_product(d, n + d, q)
 }
 
@@ -325,14 +323,9 @@ pub proof fn plain_shares(x: Rational) {
   claim share(zero(), x) == zero() and (x == zero() or share(x, zero()) == one())
   claim one().complement() == zero() and zero().complement() == one()
 
-  is_its_ratio(x)
   same_ratio(0, 1, 0, x.denominator)
-  share_of_ratios(x.numerator, 0, x.denominator)
   share_of_ratios(0, x.numerator, x.denominator)
-  if x.numerator > 0 {
-    same_ratio(x.numerator, x.numerator, 1, 1)
-    same_ratio(0, x.numerator, 0, 1)
-  }
+  if x.numerator > 0 { same_ratio(x.numerator, x.numerator, 1, 1) }
 }
 
 // When a number is 0, 1 or in between.
@@ -340,17 +333,11 @@ pub proof fn ends_of_ratio(n: Int, d: Int) {
   require d > 0
   claim (ratio(n, d) == zero()) == (n == 0) and (ratio(n, d) == one()) == (n == d)
   claim ratio(n, d).is_uncertain() == (0 < n < d)
-
-  same_ratio(n, d, 0, 1)
-  same_ratio(n, d, 1, 1)
 }
 
 pub proof fn ends_of_chance(x: Rational) {
   require x.is_chance()
   claim x.is_uncertain() == (x != zero() and x != one())
-
-  is_its_ratio(x)
-  ends_of_ratio(x.numerator, x.denominator)
 }
 
 pub proof fn ends_of_mix(w: Rational, a: Rational, b: Rational, side: Bool) {
@@ -371,9 +358,6 @@ pub proof fn ends_of_mix(w: Rational, a: Rational, b: Rational, side: Bool) {
 pub proof fn complement_is_uncertain(x: Rational) {
   require x.is_uncertain()
   claim x.complement().is_uncertain()
-
-  rest = written(x).complement()
-  ends_of_ratio(rest.top, rest.bottom)
 }
 
 pub proof fn product_is_uncertain(x: Rational, y: Rational) {
@@ -390,10 +374,6 @@ pub proof fn product_is_uncertain(x: Rational, y: Rational) {
 pub proof fn share_is_uncertain(x: Rational, y: Rational) {
   require x.is_uncertain(), y.is_uncertain()
   claim share(x, y).is_uncertain()
-
-  (heads, tails) = (x.numerator * y.denominator, y.numerator * x.denominator)
-  share_of_written(written(x), written(y), heads, tails, x.denominator * y.denominator)
-  ends_of_ratio(heads, heads + tails)
 }
 
 pub proof fn plus_zero(x: Rational) { claim x.plus(zero()) == x and zero().plus(x) == x }
