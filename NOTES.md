@@ -10,6 +10,9 @@
   but then a mistyped weight would silently change the odds.
 - **What is p / (p + 0) if p turns out to be 0?** It's taken as 1, which it is for every other p, and
   so costs no flips. The alternative is to flip until p lands heads, which may be never.
+- **Should a coin that's made only of constants be worked out ahead?** It isn't, unless it's 0 or 1.
+  So a ratio of two constants of 1 in 10^12 takes that many rounds, though its chance is just
+  1/2. The alternative is to multiply fractions out, and a large power would make those huge.
 - **Does "resumable" mean across processes?** It's taken to mean within one. A run is a value in
   memory, with no format of its own.
 

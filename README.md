@@ -69,6 +69,9 @@ or strictly between 0 and 1 whenever p is. So 2p is refused, and so is 4p(1 - p)
 toss. The closer one comes to 0 or 1, the more tosses it takes: 3.99p(1 - p) needs up to 399. One whose
 degree would have to be raised past `max_degree`, which is 10,000 unless you pass another, is refused.
 
+The time to judge a polynomial grows with the cube of its length, so thousands of terms take seconds.
+One that touches 0 or 1 on the way, or all but does, can take that long with just 200.
+
 ## Running it
 | Call | What it does |
 |-|-|
@@ -87,6 +90,8 @@ If `draw` fails, the failure passes to you, and a `Run` still needs that same dr
 - **Give a ratio a budget** if its chances may both be tiny. It takes longer as they shrink, and if it
   comes to 0/0 for your sources, it never lands. But one such as p / (p + 0), which only one side can
   win, lands at once.
+- **Give one to a huge power of a chance near 1,** or a huge rate on a chance near 0. Each tosses its
+  coin about as many times as the power or the rate, even if that coin is a constant.
 
 ## What's proved and what's tested
 ### Proved
@@ -112,12 +117,16 @@ the calls in coins.stet and run.stet, and those about several calls are in prove
 - **A budget always stops a run.** `start` ends, and so does `resume` if your `draw` does. Any coin or
   part that hasn't been simplified to a certainty draws at least once, and a coin that has costs
   nothing.
-- At least half of all fair bits settle the known chance that they're drawn for.
+- **No certainty is overlooked.** A coin that hasn't been simplified to a certainty can land either
+  way, if its sources can. So a ratio that's always 0/0 is refused, however it's nested.
+- At least half of all fair bits settle the known chance that they're drawn for, and none is asked
+  for once it's settled.
 
 Where the proof of the odds stops:
 - **It doesn't show that a run lands.** The step from "no draw shifts the chance" to "heads comes up
   with that chance" is the optional stopping theorem, which needs a run that's sure to land in the
   end. That's only tested, and it's false of a ratio that's 0/0 for your sources.
+- Where a ratio is 0/0 for your sources, its chance is taken as 0, or as 1 if only heads can win.
 - It covers every rational chance of a source. Irrational ones follow by continuity, which isn't
   proved.
 - exp(-x) stands for its Taylor series, cut off after any number of terms from 2^64 up. A rate
@@ -134,8 +143,9 @@ that are found for a polynomial are from 0 to 1.
   pin examples of each call to 24 decimal places, and generated coins of up to three steps to a
   millionth, however slow their ratios are.
 - **That `polynomial` accepts every suitable polynomial,** and raises its degree no further than it
-  has to.
+  has to, or than `max_degree` allows.
 - Which reason a refusal gives.
-- That a toss stops as early as it can, as a product does at its first tails. Which parts are
-  simplified to a certainty is only proved for the constant 0, and for `times` with it.
+- That a toss stops early where its call says so, as a product does at its first tails.
+- That `total_flips` adds up the sources' flips.
+- How the memory for a mixture, and the work of judging a polynomial, grow with their size.
 - That fractions are in lowest terms, so that `==` compares their values.
