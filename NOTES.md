@@ -1,38 +1,49 @@
 # Notes
 
 ## Open questions about the spec
-- **What is an "odds ratio"?** The words are used for two things, so the package has both: the coin
-  whose odds are one coin's odds divided by another's, and the "two-coin" ratio cp / (cp + q).
-- **Which coefficients are "suitable"?** Bernstein coefficients from 0 to 1, and the ordinary
-  coefficients of any polynomial that can be written that way. One such as 4p(1 - p) never leaves 0
-  to 1, but is refused too: it reaches 1 at p = 1/2, and no method can make such a coin.
-- **May a mixture's weights add up to less than 1?** No. The missing share could be taken as tails,
-  but then a mistyped weight would silently change the odds.
-- **What is p / (p + 0) if p turns out to be 0?** It's taken as 1, which it is for every other p, and
-  so costs no flips. The alternative is to flip until p lands heads, which may be never.
-- **Should a coin that's made only of constants be worked out ahead?** It isn't, unless it's 0 or 1.
-  So a ratio of two constants of 1 in 10^12 takes that many rounds, though its chance is just
-  1/2. The alternative is to multiply fractions out, and a large power would make those huge.
-- **Does "resumable" mean across processes?** It's taken to mean within one. A run is a value in
-  memory, with no format of its own.
+None.
 
 ## Rules that must always hold
-1. My coin lands heads with exactly the chance that I described, whatever my sources' chances are.
-2. Only whole numbers decide an outcome. Nothing is rounded or estimated.
+1. If my promises are true, my coin lands heads with exactly the chance that I described, however
+   it's nested. A coin with no promise in it does so whatever my sources' chances are.
+2. Only whole numbers decide an outcome. Nothing is rounded, estimated or cut off.
 3. A run never draws more than my budget allows.
 4. Running out of budget never decides an outcome. I can resume the run, and it ends as it would
    have with no pause.
 5. The cost that I'm told is exactly what I supplied, source by source.
-6. Coefficients that would imply a chance outside 0 to 1 are refused, and suitable ones aren't.
+6. Coefficients that would imply a chance outside 0 to 1 are refused, and suitable ones aren't. Where
+   I promise a margin, they're judged on that promise, which is refused if it's known to be false.
+7. A false promise spoils only the odds and the speed. The coin still lands if its parts do, it never
+   crashes, and rules 2 to 5 still hold.
+8. If my promise is true, its margin changes only the cost, which keeps to the limit in README.md.
 
 ## Other rules that a user would notice
 - Sources with the same name are the same source, and share one line of the cost.
 - A run asks for no draw for a part that's plainly certain, so `p` times the constant 0 lands tails
   at no cost. Every other part draws at least once, so a budget can always stop a run.
 - A coin is "plainly" 0 or 1, and a ratio "plainly 0/0", if it's so whenever every source's chance is
-  strictly between 0 and 1. A ratio with one side that's plainly 0 lands on the other at once. Any
-  other ratio that comes to 0/0, because a source's chance is 0 or 1, never lands.
-- A polynomial is judged for every chance from 0 to 1, even if its coin can't have them all. So 2p is
-  refused even for a coin that's known to be below 1/2.
-- An empty product is 1, and so is any coin to the power 0. An empty mixture or polynomial is refused.
+  strictly between 0 and 1. A ratio with one side that's plainly 0 lands on the other at once, so
+  p / (p + 0) is 1 even at p = 0. Any other ratio that comes to 0/0, because a source's chance is 0
+  or 1, never lands.
+- An "odds ratio" means two things, and the package has both: the coin whose odds are one coin's odds
+  divided by another's, and the "two-coin" ratio cp / (cp + q).
+- "Suitable" coefficients are Bernstein coefficients from 0 to 1, and the ordinary coefficients of any
+  polynomial that can be written that way. So 4p(1 - p) is refused, though it never leaves 0 to 1.
+- A polynomial is judged for every chance from 0 to 1, even if its coin can't have them all. So the
+  polynomial 2p is refused even for a coin that's known to be below 1/2. A very long one may be slow
+  to judge.
+- A mixture's weights add up to exactly 1. A missing share isn't taken as tails, since a mistyped
+  weight would then silently change the odds.
+- A coin that's made only of constants isn't worked out ahead, unless it's 0 or 1. So a ratio of two
+  constants of 1 in 10^12 takes that many rounds, though its chance is just 1/2.
+- An empty product is 1, and so is any coin to the power 0. An empty sum is 0. An empty mixture or
+  polynomial is refused.
+- A promise is judged by the chances of its coins that are constants, or plainly 0 or 1. A coin that
+  just hands on a constant, such as a mixture with that one part, counts as the constant. One that
+  has to toss it first, such as its complement, may have any chance.
+- A promise that's known to be false is refused even where none is needed, as in 1 times the constant
+  9/10 with the margin 1/5. A negative weight is refused even on a part that's plainly 0.
+- If a promise has several faults, the refusal names its margin first, and then a negative weight.
+- Describing a coin with a promise is quick, however small the margin or large the weights.
 - A budget limits the flips of all sources together, and fair bits apart from them.
+- A run is resumed within one process. It's a value in memory, with no format of its own.
