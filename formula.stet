@@ -49,6 +49,45 @@ pub spec fn World.bracket(self, x: Rational, k: Int) -> Rational {
   ratio(1, k).times(x).times(@bracket(x, k + 1)).complement()
 }
 
+// The chance that a walk lands heads from this height, if it steps down or up with the odds x to 1.
+// walk.stet has its rules. If x is far enough below 1, this comes to exactly x^height. Otherwise
+// it's whatever those rules lead to, up to a limit that's more than a run could count to.
+pub spec fn World.walk(self, x: Rational, height: Int, limit: Int) -> Rational {
+  opaque
+
+  require limit >= 1
+  decreases @terms - limit
+  claim result.is_chance()
+
+  raised = x.times(ratio(limit + 2, limit))
+  onward = if limit <= @terms {
+    @walk(raised, limit, 2 * limit)
+  } else if raised.is_chance() {
+    raised.power(limit)
+  } else {
+    one()
+  }
+
+  mix(climb(x, height, limit), toll(limit).times(onward), one())
+}
+
+pub spec fn toll(limit: Int) -> Rational {
+  require limit >= 1
+
+  ratio(limit, limit + 2).power(limit)
+}
+
+// The chance that such a walk gets to the limit before it gets to 0. This is the gambler's ruin.
+pub spec fn climb(x: Rational, height: Int, limit: Int) -> Rational {
+  below = powers_below(x, height)
+  rational.share(below, x.power(height).times(powers_below(x, limit - height)))
+}
+
+// 1 + x + ... + x^(n - 1).
+pub spec fn powers_below(x: Rational, n: Int) -> Rational {
+  if n <= 0 { zero() } else { powers_below(x, n - 1).plus(x.power(n - 1)) }
+}
+
 // The average of b[k], where k of n tosses of a coin with the chance p land heads, and b has n + 1
 // items. That's the sum of b[k] C(n, k) p^k (1 - p)^(n - k).
 pub spec fn bernstein(b: [Rational], p: Rational) -> Rational { average(b, p, 0, b.size - 1) }

@@ -38,6 +38,10 @@ internal fn one() -> Fraction {
   Fraction { numerator: Integer.from_int(1), denominator: Integer.from_int(1) }
 }
 
+internal fn Fraction.times(self, other: Fraction) -> Fraction {
+  reduced(@numerator.mul(other.numerator), @denominator.mul(other.denominator))
+}
+
 // Several fractions, written over one denominator.
 internal data Scaled { numerators: List<Integer>, denominator: Integer }
 
@@ -91,6 +95,8 @@ pub spec fn Fraction.is_ratio(self, numerator: Int, denominator: Int) -> Bool {
 }
 
 pub spec fn Fraction.is_chance(self) -> Bool { 0 <= @numerator.value() <= @denominator.value() }
+
+pub spec fn Fraction.is_margin(self) -> Bool { 0 < @numerator.value() < @denominator.value() }
 
 pub spec fn Fraction.is_negative(self) -> Bool { @numerator.value() < 0 }
 

@@ -5,7 +5,7 @@ part proofs/machine
 
 import ./chance as chances { Chance }
 import ./formula { World }
-import ./plan as plans { Branch, Count, Known, Plan, Race, Series }
+import ./plan as plans { Branch, Count, Known, Plan, Race, Series, Walk }
 import ./rational { Rational, certainty, mix, ratio }
 
 // A draw that a run needs: a fresh flip of the source with this name, or a fresh fair bit.
@@ -21,6 +21,7 @@ type Frame =
   | trying(Race, Bool)
   | at_trial(Plan, Trial)
   | counting(Tally)
+  | walking(Walk)
 
 type Trial = u64 where it >= 1
 
@@ -117,6 +118,7 @@ fn advance(edit frames: List<Frame>, take first: Move) -> Position {
         :race(race) => call(edit frames, race.pick, :picking(race))
         :series(Series { part }) => call(edit frames, part, :at_trial(part, 1))
         :count(count) => call(edit frames, count.part, :counting(Tally { count }))
+        :walk(walk) => call(edit frames, walk.step(), :walking(walk))
       }
       :report(side) => {
         frame = frames.pop() else return :landed(side)
@@ -155,6 +157,7 @@ fn continue_frame(edit frames: List<Frame>, take frame: Frame, is_heads: Bool) -
         none => call(edit frames, tally.count.part, :counting(tally))
       }
     }
+    :walking(walk) => :toss(walk.after(is_down: is_heads))
   }
 }
 

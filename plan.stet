@@ -3,7 +3,7 @@
 // Plans are only made by the functions here, which replace any that needs no randomness with
 // `certain`. So every other plan draws at least once, and a budget of draws can always stop a run.
 
-part proofs/plan
+part walk, proofs/plan
 
 import big { Integer, Nat }
 import ./chance { Chance }
@@ -22,6 +22,7 @@ pub type Step =
   | race(Race)
   | series(Series)
   | count(Count)
+  | walk(Walk)
 
 pub spec fn Step.is_certain(self) -> Bool { self is :certain(_) }
 
@@ -43,6 +44,7 @@ pub spec fn Step.chance(self, world: World) -> Rational {
     :race(race) => race.chance(world)
     :series(series) => world.exp_minus(series.part.chance(world))
     :count(count) => formula.bernstein(count.chances(world), count.part.chance(world))
+    :walk(walk) => walk.chance_after(0, world)
   }
 }
 

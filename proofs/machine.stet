@@ -25,6 +25,7 @@ spec fn Frame.chance(self, is_heads: Bool, world: World) -> Rational {
     } else {
       tally.count.chance_after(tally.heads, tally.tails + 1, world)
     }
+    :walking(walk) => walk.chance_after(if is_heads { -1 } else { 1 }, world)
   }
 }
 
@@ -102,6 +103,7 @@ spec fn starts_well(plan: Plan, world: World) -> Bool {
     :series(Series { part }) => chance == Frame.at_trial(part, 1).mixed(part.chance(world), world)
     :count(count) =>
       chance == Frame.counting(Tally { count }).mixed(count.part.chance(world), world)
+    :walk(walk) => chance == Frame.walking(walk).mixed(walk.step_chance(world), world)
   }
 }
 
@@ -168,6 +170,7 @@ spec fn lead(plan: Plan) -> Int {
     :race(race) => 1 + lead(race.pick)
     :series(series) => if series.part.is_certain() { 4 } else { 1 + lead(series.part) }
     :count(count) => 1 + lead(count.part)
+    :walk(_) => 2
   }
 }
 
