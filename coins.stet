@@ -62,6 +62,8 @@ pub type Refusal =
   | max_degree_exceeded(Int)
   | leaves_range
   | touches_certainty
+  | not_a_margin(Fraction)
+  | false_promise
 
 pub Refusal is Shown {
   fn text(self) -> Text {
@@ -77,6 +79,8 @@ pub Refusal is Shown {
       :leaves_range => "this polynomial is outside 0 to 1 for some chance of its coin"
       :touches_certainty =>
         "this polynomial reaches 0 or 1 while its coin is uncertain, so no method can toss it"
+      :not_a_margin(value) => "{value} isn't a margin, since it isn't strictly between 0 and 1"
+      :false_promise => "this coin's constants rule out the margin that's promised"
     }
   }
 }
@@ -309,6 +313,26 @@ pub fn Coin.polynomial(self, coefficients: [Fraction], max_degree: Int = 10_000)
   }
 }
 
+// cp, where c is the factor. The caller promises that this is at most 1 - m, where m is the margin.
+// It's a sum of one part.
+pub fn Coin.multiple(self, factor: Fraction, margin: Fraction) -> Coin fails Refusal {
+  sum([(factor, self)], margin)
+}
+
+// The sum of each weight times its coin's chance. The caller promises that this is at most 1 - m,
+// where m is the margin. If that's false, the coin still lands, but its odds are unspecified.
+//
+// It takes at most 10W/m tosses of the coins on average, where W totals the weights of those that
+// aren't plainly 0. If W is at most 1, it takes one toss at most, and is exact for any chances.
+pub fn sum(parts: [(Fraction, Coin)], margin: Fraction) -> Coin fails Refusal {
+  check_margin(margin)
+  shares = parts.map(((weight, coin)) => Share { weight, plan: coin.plan })
+  for share in shares { _ = nonnegative_numerator(share.weight) }
+  lowest = fractions.sum(parts.map(((weight, coin)) => weight.times(coin.lowest())))
+  check_room(lowest, margin, fractions.one())
+  Coin { plan: plans.sum(shares, margin) }
+}
+
 // Begins one toss of this coin.
 pub fn Coin.start(self) -> Run {
   claim terminates
@@ -332,6 +356,19 @@ pub fn Coin.toss<E>(self, draw: fn(Request) -> Bool fails E) -> Outcome fails E 
 
 fn race(pick: Plan, if_heads: Plan, if_tails: Plan) -> Coin fails Refusal {
   Coin { plan: plans.race(pick, if_heads, if_tails) else fail :zero_over_zero }
+}
+
+// The lowest chance that a promise may count on.
+fn Coin.lowest(self) -> Fraction { plans.constant_chance(@plan) else fractions.zero() }
+
+fn check_margin(margin: Fraction) fails Refusal {
+  if margin.numerator.sign() <= 0 or margin.numerator.compare(margin.denominator) >= 0 {
+    fail :not_a_margin(margin)
+  }
+}
+
+fn check_room(low: Fraction, margin: Fraction, high: Fraction) fails Refusal {
+  if not low.plus(margin).is_at_most(high) { fail :false_promise }
 }
 
 fn to_chance(value: Fraction) -> Chance fails Refusal {

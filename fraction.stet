@@ -34,12 +34,36 @@ pub fn Fraction.of(numerator: Integer, denominator: Integer) -> Fraction fails Z
   }
 }
 
+internal fn zero() -> Fraction {
+  Fraction { numerator: Integer.from_int(0), denominator: Integer.from_int(1) }
+}
+
 internal fn one() -> Fraction {
   Fraction { numerator: Integer.from_int(1), denominator: Integer.from_int(1) }
 }
 
+internal fn Fraction.plus(self, other: Fraction) -> Fraction {
+  reduced(
+    @numerator.mul(other.denominator).add(other.numerator.mul(@denominator)),
+    @denominator.mul(other.denominator),
+  )
+}
+
 internal fn Fraction.times(self, other: Fraction) -> Fraction {
   reduced(@numerator.mul(other.numerator), @denominator.mul(other.denominator))
+}
+
+internal fn Fraction.is_at_most(self, other: Fraction) -> Bool {
+  @numerator.mul(other.denominator).compare(other.numerator.mul(@denominator)) <= 0
+}
+
+// It adds half by half, since a running total can be as long as the whole list.
+internal fn sum(values: [Fraction]) -> Fraction {
+  match values {
+    [] => zero()
+    [only] => only
+    else => sum(values[..values.size / 2]).plus(sum(values[values.size / 2..]))
+  }
 }
 
 // Several fractions, written over one denominator.

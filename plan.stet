@@ -5,7 +5,7 @@
 
 part walk, proofs/plan
 
-import big { Integer, Nat }
+import big { Nat }
 import ./chance { Chance }
 import ./formula { World }
 import ./fraction as fractions { Fraction }
@@ -225,7 +225,7 @@ pub fn power(plan: Plan, count: Nat) -> Plan {
   result
 }
 
-// A part of a mixture.
+// A part of a mixture or a sum.
 pub data Share { weight: Fraction, plan: Plan }
 
 pub spec fn Share.weighted(self, world: World) -> Rational {
@@ -259,10 +259,7 @@ pub fn pool(shares: [Share]) -> Share {
   }
 
   match shares {
-    [] => Share {
-      weight: fractions.reduced(Integer.from_int(0), Integer.from_int(1)),
-      plan: certain(false),
-    }
+    [] => Share { weight: fractions.zero(), plan: certain(false) }
     [only] => only
     else => pool_two(pool(shares[..shares.size / 2]), pool(shares[shares.size / 2..]))
   }
@@ -300,6 +297,33 @@ fn pool_two(first: Share, second: Share) -> Share {
       first.weight.denominator.mul(second.weight.denominator),
     ),
     plan: branch(known(odds), first.plan, second.plan),
+  }
+}
+
+// The sum of each weight times its plan's chance. If the weights that count come to more than 1,
+// that has to be at most 1 minus the margin.
+pub fn sum(shares: [Share], margin: Fraction) -> Plan {
+  proved require margin.is_margin() and every share in shares { not share.weight.is_negative() }
+
+  whole = pool(shares.map(share => share.counted()))
+  match Chance.of(whole.weight) {
+    some(weight) => both(known(weight), whole.plan)
+    none => walk(whole.plan, whole.weight, margin)
+  }
+}
+
+// A part that's plainly 0 adds nothing to a sum, so its weight isn't counted.
+fn Share.counted(self) -> Share {
+  if certain_side(@plan) == false { Share { weight: fractions.zero(), plan: @plan } } else { self }
+}
+
+// Returns the chance of a plan that's a constant.
+pub fn constant_chance(plan: Plan) -> Fraction? {
+  match plan.value {
+    :certain(side) => if side { fractions.one() } else { fractions.zero() }
+    :known(Known { chance }) =>
+      fractions.reduced(chance.heads.to_integer(), chance.total.to_integer())
+    else => none
   }
 }
 

@@ -1,0 +1,171 @@
+// The coins that rest on a promised margin.
+
+import big { Integer }
+import random
+import ./bounds { has_chance }
+import ./coins { Budget, Coin, Cost, Fraction, Outcome, Request, fraction, sum }
+import ./solve { measure }
+
+fn p() -> Coin { coins.source("p") }
+fn q() -> Coin { coins.source("q") }
+fn r() -> Coin { coins.source("r") }
+
+fn constant(numerator: Int, denominator: Int = 1) -> Coin {
+  coins.constant(fraction(numerator, denominator))
+}
+
+fn twice(coin: Coin, margin: Fraction = fraction(1, 5)) -> Coin {
+  coin.multiple(fraction(2), margin)
+}
+
+// The chances that a test gives its sources.
+data At { p: F64, q: F64 = 0.0, r: F64 = 0.0 }
+
+fn At.chance_of(self, name: Str) -> F64 {
+  match name {
+    "p" => @p
+    "q" => @q
+    else => @r
+  }
+}
+
+fn expect_coin(coin: Coin, at: At, chance: F64, max_flips: F64, width: F64 = 1e-6) {
+  found = measure(coin, name => at.chance_of(name), width)
+  expect found.low - 1e-12 <= chance <= found.high + 1e-12
+  expect found.flips <= max_flips
+}
+
+// Answers at random, and keeps its own record of what it gave.
+type Supplier { at: At, rng: random.Rng, given: Cost = Cost {} }
+
+fn supplier(at: At, seed: Int) -> Supplier { Supplier { at, rng: random.new(seed) } }
+
+fn Supplier.draw(edit self, request: Request) -> Bool {
+  :flip(name) = request else {
+    @given.fair_bits += 1
+    return @rng.chance(0.5)
+  }
+
+  @given.flips.increment(name)
+  @rng.chance(@at.chance_of(name))
+}
+
+// Returns the outcome of a coin that needs no draw.
+fn free_outcome(coin: Coin) -> Bool { coin.toss(_ => panic("it needs a draw")).is_heads }
+
+fn expect_landing(coin: Coin, at: At) {
+  _ = measure(coin, name => at.chance_of(name), width: 1e-6)
+  for seed in 0..100 {
+    var from = supplier(at, seed)
+    outcome = coin.toss(request => from.draw(request))
+    expect outcome.cost == from.given
+  }
+}
+
+test "2p has its chance, right up to the edge of its margin" {
+  expect_coin(twice(p()), At { p: 0.3 }, 0.6, max_flips: 100.0)
+  expect_coin(twice(p()), At { p: 0.4 }, 0.8, max_flips: 100.0)
+  expect_coin(twice(p()), At { p: 0.0 }, 0.0, max_flips: 100.0)
+  expect measure(twice(p()), _ => 0.0, width: 1e-6).low == 0.0
+}
+
+test "a smaller margin changes only the cost" {
+  set_time_limit(120s)
+  expect_coin(twice(p(), fraction(1, 100)), At { p: 0.3 }, 0.6, max_flips: 2000.0, width: 1e-4)
+}
+
+fn three_parts() -> Coin {
+  sum([(fraction(3, 2), p()), (fraction(1, 2), q()), (fraction(2), r())], fraction(1, 4))
+}
+
+test "a sum has its chance" {
+  expect_coin(three_parts(), At { p: 0.2, q: 0.5, r: 0.1 }, 0.75, max_flips: 160.0)
+}
+
+test "a sum that's resumed a draw at a time ends as it does with no budget" (seed: Int) {
+  var whole = supplier(At { p: 0.2, q: 0.5, r: 0.1 }, seed), piecemeal = copy whole
+  outcome = three_parts().toss(request => whole.draw(request))
+  var run = three_parts().start()
+  while run.status() is :needs(_) {
+    var budget = Budget { flips: 1, fair_bits: 1 }
+    _ = run.resume(edit budget, request => piecemeal.draw(request))
+  }
+
+  expect run.status() == :landed(outcome) and outcome.cost == piecemeal.given
+}
+
+test "a margin is refused unless it's strictly between 0 and 1" {
+  margin = fraction(each(0, 2, -1, 3), 2)
+  expect twice(p(), margin) fails :not_a_margin(refused) and refused == margin
+  expect sum([], margin) fails :not_a_margin(_)
+  expect p().multiple(fraction(-2), margin) fails :not_a_margin(_)
+}
+
+test "a negative factor or weight is refused" {
+  margin = fraction(1, 5)
+  expect p().multiple(fraction(-2), margin) fails :negative(value) and value == fraction(-2)
+  expect sum([(fraction(2), p()), (fraction(-1), q())], margin) fails :negative(_)
+  expect sum([(fraction(2), constant(1)), (fraction(-1), constant(0))], margin) fails :negative(_)
+}
+
+test "a sum is refused if its constants leave no room for the margin" {
+  expect twice(constant(3, 4)) fails :false_promise
+  expect twice(constant(2, 5), fraction(1, 4)) fails :false_promise
+  expect constant(9, 10).multiple(fraction(1), fraction(1, 5)) fails :false_promise
+  expect sum(
+    [(fraction(1), constant(9, 10)), (fraction(1), q())],
+    fraction(1, 5),
+  ) fails :false_promise
+}
+
+test "and is accepted if they leave just enough" {
+  expect_coin(twice(constant(2, 5)), At { p: 0.0 }, 0.8, max_flips: 0.0)
+  coin = sum([(fraction(1), constant(4, 5)), (fraction(1), q())], fraction(1, 5))
+  expect_coin(coin, At { p: 0.0, q: 0.0 }, 0.8, max_flips: 100.0)
+}
+
+test "a huge factor with a tiny margin is cheap to describe, and a budget stops it" {
+  (one, huge) = (Integer.from_int(1), Integer.from_int(10).pow(each(30, 3000)))
+  var run = p().multiple(Fraction.of(huge, one), Fraction.of(one, huge)).start()
+  var budget = Budget { flips: 1000, fair_bits: 1000 }, from = supplier(At { p: 0.0 }, 1)
+  expect run.resume(edit budget, request => from.draw(request)) is :needs(_)
+  expect run.cost == from.given and run.cost.fair_bits == 1000
+}
+
+test "a factor that's barely above 1 takes few fair bits" {
+  coin = p().multiple(fraction(10.pow(18) + 1, 10.pow(18)), fraction(1, 5))
+  var from = supplier(At { p: 0.5 }, 1)
+  for _ in 0..1000 { _ = coin.toss(request => from.draw(request)) }
+  expect from.given.fair_bits < 1000 * 200
+}
+
+test "a sum whose weights that count total at most 1 needs no promise, and one flip at most" {
+  parts = [(fraction(1, 2), p()), (fraction(1, 4), q()), (fraction(5), constant(0))]
+  coin = sum(parts + [(fraction(0), r())], fraction(1, 2))
+  expect_coin(coin, At { p: 1.0, q: 1.0 }, 0.75, max_flips: 1.0)
+  expect has_chance(coin, fraction(35, 100))
+  for seed in 0..200 {
+    var from = supplier(At { p: 1.0, q: 1.0 }, seed)
+    cost = coin.toss(request => from.draw(request)).cost
+    expect cost.total_flips() <= 1 and cost.flips_of("r") == 0
+  }
+}
+
+test "a sum with no parts left is plainly 0" {
+  margin = fraction(1, 2)
+  zero = each(sum([], margin), p().multiple(fraction(0), margin), twice(p().times(constant(0))))
+  expect not free_outcome(zero)
+  expect zero.against(zero) fails :zero_over_zero
+}
+
+test "a multiple lands though its promise is false" {
+  set_time_limit(120s)
+  expect_landing(twice(p()), At { p: each(0.5, 0.9, 1.0) })
+}
+
+test "promises can be nested deeper than the native stack" {
+  set_time_limit(120s)
+  var coin = p()
+  for _ in 0..100_000 { coin = twice(coin) }
+  expect coin.toss(request => request is :flip(_)).cost.total_flips() == 1
+}
