@@ -333,6 +333,25 @@ pub fn sum(parts: [(Fraction, Coin)], margin: Fraction) -> Coin fails Refusal {
   Coin { plan: plans.sum(shares, margin) }
 }
 
+// p - q. The caller promises that this is at least m, the margin. It takes at most 20/m tosses of
+// the two on average, or just one if q is plainly 0 or p is plainly 1.
+pub fn Coin.minus(self, other: Coin, margin: Fraction) -> Coin fails Refusal {
+  check_margin(margin)
+  check_room(other.lowest(), margin, @highest())
+  Coin { plan: plans.difference(@plan, other.plan, margin) }
+}
+
+// p / q. The caller promises that q - p is at least m, the margin. It takes at most 21/(mq) tosses
+// of the two on average, just one if q is plainly 1, and none if p is plainly 0.
+pub fn Coin.divided_by(self, other: Coin, margin: Fraction) -> Coin fails Refusal {
+  rest = other.minus(self, margin)
+  if other.plan.value is :certain(true) { return self }
+
+  // This is p / (p + (q - p)). It lands even at p = q = 0, since a walk can always land tails, and
+  // so a difference heads.
+  @against(rest)
+}
+
 // Begins one toss of this coin.
 pub fn Coin.start(self) -> Run {
   claim terminates
@@ -358,8 +377,9 @@ fn race(pick: Plan, if_heads: Plan, if_tails: Plan) -> Coin fails Refusal {
   Coin { plan: plans.race(pick, if_heads, if_tails) else fail :zero_over_zero }
 }
 
-// The lowest chance that a promise may count on.
+// A promise is judged as if a coin that isn't a constant could have any chance.
 fn Coin.lowest(self) -> Fraction { plans.constant_chance(@plan) else fractions.zero() }
+fn Coin.highest(self) -> Fraction { plans.constant_chance(@plan) else fractions.one() }
 
 fn check_margin(margin: Fraction) fails Refusal {
   if margin.numerator.sign() <= 0 or margin.numerator.compare(margin.denominator) >= 0 {

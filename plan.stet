@@ -317,6 +317,16 @@ fn Share.counted(self) -> Share {
   if certain_side(@plan) == false { Share { weight: fractions.zero(), plan: @plan } } else { self }
 }
 
+// p - q, as 1 - ((1 - p) + q). That has to be at least the margin, unless q is plainly 0 or p is
+// plainly 1.
+pub fn difference(first: Plan, second: Plan, margin: Fraction) -> Plan {
+  proved require margin.is_margin()
+
+  one = fractions.one()
+  shares = [Share { weight: one, plan: complement(first) }, Share { weight: one, plan: second }]
+  complement(sum(shares, margin))
+}
+
 // Returns the chance of a plan that's a constant.
 pub fn constant_chance(plan: Plan) -> Fraction? {
   match plan.value {

@@ -169,3 +169,85 @@ test "promises can be nested deeper than the native stack" {
   for _ in 0..100_000 { coin = twice(coin) }
   expect coin.toss(request => request is :flip(_)).cost.total_flips() == 1
 }
+
+test "a difference has its chance, right up to the edge of its margin" {
+  expect_coin(p().minus(q(), fraction(1, 2)), At { p: 0.7, q: 0.2 }, 0.5, max_flips: 40.0)
+  expect_coin(p().minus(q(), fraction(1, 2)), At { p: 1.0, q: 0.0 }, 1.0, max_flips: 40.0)
+}
+
+test "a quotient has its chance" {
+  expect_coin(p().divided_by(q(), fraction(1, 2)), At { p: 0.2, q: 0.8 }, 0.25, max_flips: 52.5)
+}
+
+test "p minus its square has its chance, and all its flips are on one line" {
+  set_time_limit(120s)
+  coin = p().minus(p().power(2), fraction(1, 5))
+  expect_coin(coin, At { p: 0.5 }, 0.25, max_flips: 200.0)
+  var from = supplier(At { p: 0.5 }, 1), total = Cost {}
+  for _ in 0..100 { total.add(coin.toss(request => from.draw(request)).cost) }
+  expect total.flips.keys() == ["p"] and total == from.given
+}
+
+// The states of a walk within another loop are too many to measure, so this samples.
+fn expect_about(coin: Coin, at: At, chance: F64) {
+  var from = supplier(at, 1), heads = 0
+  for _ in 0..4000 {
+    if coin.toss(request => from.draw(request)).is_heads { heads += 1 }
+  }
+
+  // This is four standard deviations, and the seed is fixed.
+  expect (F64(heads) / 4000.0 - chance).abs() < 4.0 * (chance * (1.0 - chance) / 4000.0).sqrt()
+}
+
+test "a difference can be part of other coins" {
+  set_time_limit(120s)
+  (d, at) = (p().minus(q(), fraction(1, 4)), At { p: 0.5, q: 0.2 })
+  expect_about(twice(d, fraction(1, 4)), at, 0.6)
+  expect_about(d.exp_minus(fraction(2)), at, 0.548811636)
+  expect_coin(d.against(q()), at, 0.6, max_flips: 162.0)
+}
+
+test "a difference or a quotient is refused for its margin" {
+  margin = fraction(each(0, 2, -1, 3), 2)
+  expect p().minus(constant(0), margin) fails :not_a_margin(refused) and refused == margin
+  expect constant(0).divided_by(constant(1), margin) fails :not_a_margin(_)
+}
+
+test "a difference or a quotient is refused if its constants leave no room for the margin" {
+  margin = fraction(1, 5)
+  expect constant(1, 10).minus(q(), margin) fails :false_promise
+  expect p().minus(constant(1), margin) fails :false_promise
+  expect constant(0).minus(constant(0), margin) fails :false_promise
+  expect p().divided_by(constant(0), margin) fails :false_promise
+  expect constant(9, 10).divided_by(constant(1), margin) fails :false_promise
+  expect constant(0).divided_by(constant(1, 10), margin) fails :false_promise
+}
+
+test "p - 0, 1 - p and p / 1 take one flip and nothing else, even if the promise is false" {
+  (flip, margin) = (each(true, false), fraction(99, 100))
+  (zero, one) = each((constant(0), constant(1)), (q().times(constant(0)), q().power(0)))
+  cost = Cost { flips: Map.of_pairs([("p", 1)]) }
+  expect p().minus(zero, margin).toss(_ => flip) == Outcome { is_heads: flip, cost }
+  expect one.minus(p(), margin).toss(_ => flip) == Outcome { is_heads: not flip, cost }
+  expect p().divided_by(one, margin).toss(_ => flip) == Outcome { is_heads: flip, cost }
+}
+
+test "0 / q is plainly 0, and 1 - 0 plainly 1" {
+  margin = fraction(1, 2)
+  zero = constant(0).divided_by(each(q(), constant(1, 2), constant(1)), margin)
+  expect not free_outcome(zero)
+  expect zero.against(zero) fails :zero_over_zero
+  expect free_outcome(constant(1).minus(zero, margin))
+}
+
+test "a difference or a quotient lands though its promise is false" {
+  set_time_limit(120s)
+  at = each(
+    At { p: 0.0, q: 0.0 },
+    At { p: 0.8, q: 0.2 },
+    At { p: 0.0, q: 1.0 },
+    At { p: 1.0, q: 1.0 },
+  )
+  expect_landing(p().divided_by(q(), fraction(1, 2)), at)
+  expect_landing(p().minus(q(), fraction(1, 2)), at)
+}
