@@ -4,7 +4,7 @@ import random
 import ./bounds { Tenths }
 import ./coins { Budget, Coin, Fraction, Request }
 import ./polynomial { Polynomial }
-import ./solve { solve }
+import ./solve { measure, solve }
 
 type Source = p | q
 type Sixths = Int where 0 <= it <= 6
@@ -263,6 +263,135 @@ test "one that needs 908 tosses has its chance" {
   expect low <= bernstein_at(form, 0.3) / 6.0 <= high and high - low < 1e-6
 }
 
+// A promise is made about two coins and some constants. `hidden` is a constant that's tossed, so
+// that a promise can't be judged by it.
+type Term = first | second | not_first | constant(Sixths) | hidden(Sixths)
+
+// A weight is in halves, and a margin in sixtieths.
+type Weight = Int where -1 <= it <= 5
+type Terms = List<(Weight, Term)> where it.size <= 3
+type Promise = multiple(Weight, Term) | sum(Terms) | minus(Term, Term) | divided_by(Term, Term)
+
+fn Term.coin(self, a: Coin, b: Coin) -> Coin {
+  match self {
+    :first => a
+    :second => b
+    :not_first => a.complement()
+    :constant(n) => coins.constant(sixths(n))
+    :hidden(n) => coins.constant(sixths(6 - n)).complement()
+  }
+}
+
+fn Promise.coin(self, a: Coin, b: Coin, sixtieths: Int) -> Coin {
+  margin = coins.fraction(sixtieths, 60)
+  match self {
+    :multiple(n, term) => term.coin(a, b).multiple(sixths(3 * n), margin)
+    :sum(terms) => coins.sum(terms.map(((n, term)) => (sixths(3 * n), term.coin(a, b))), margin)
+    :minus(x, y) => x.coin(a, b).minus(y.coin(a, b), margin)
+    :divided_by(x, y) => x.coin(a, b).divided_by(y.coin(a, b), margin)
+  }
+}
+
+// Returns a term's chance in thirtieths, if a promise is judged by it.
+fn Term.known(self) -> Int? {
+  match self {
+    :constant(n) => 5 * n
+    :hidden(n) if n == 0 or n == 6 => 5 * n
+    else => none
+  }
+}
+
+fn Term.thirtieths(self, p: Tenths, q: Tenths) -> Int {
+  match self {
+    :first => 3 * p
+    :second => 3 * q
+    :not_first => 30 - 3 * p
+    :constant(n) | :hidden(n) => 5 * n
+  }
+}
+
+fn Promise.terms(self) -> List<(Weight, Term)> {
+  match self {
+    :multiple(n, term) => [(n, term)]
+    :sum(terms) => terms
+    :minus(x, y) | :divided_by(x, y) => [(2, x), (2, y)]
+  }
+}
+
+// The widest margin that's true, if the terms have these chances.
+fn Promise.room(self, chances: [Int]) -> Int {
+  match self {
+    :minus(_, _) => 2 * (chances[0] - chances[1])
+    :divided_by(_, _) => 2 * (chances[1] - chances[0])
+    else => 60 - List.filled_by(chances.size, i => @terms()[i].0 * chances[i]).sum()
+  }
+}
+
+// The room is linear in each chance, so it's enough to try each unknown one at 0 and at 1.
+fn Promise.can_be_kept(self, margin: Int) -> Bool {
+  terms = @terms()
+  for ends in 0..1 << terms.size {
+    chances = List.filled_by(terms.size, i => terms[i].1.known() else (30 * ((ends >> i) % 2)))
+    if @room(chances) >= margin { return true }
+  }
+
+  false
+}
+
+type Twelfths = Int where -1 <= it <= 13
+
+test "any promise is refused for the right reason, or else accepted" (
+  promise: Promise,
+  twelfths: Twelfths,
+) {
+  (a, b, margin) = (coins.source("p"), coins.source("q"), 5 * twelfths)
+  if margin <= 0 or margin >= 60 {
+    expect promise.coin(a, b, margin) fails :not_a_margin(_)
+  } else if promise.terms().any(term => term.0 < 0) {
+    expect promise.coin(a, b, margin) fails :negative(_)
+  } else if not promise.can_be_kept(margin) {
+    expect promise.coin(a, b, margin) fails :false_promise
+  } else {
+    _ = promise.coin(a, b, margin)
+  }
+}
+
+// Returns the chance that's described, the limit on its flips, and whether it needs its promise.
+fn Promise.expected(self, chances: [Int], m: F64) -> (F64, F64, Bool) {
+  match self {
+    :minus(x, y) =>
+      (F64(chances[0] - chances[1]) / 30.0, 20.0 / m, x.known() != 30 and y.known() != 0)
+    :divided_by(x, _) if x.known() == 0 => (0.0, 0.0, false)
+    :divided_by(_, y) =>
+      (F64(chances[0]) / F64(chances[1]), 21.0 / (m * F64(chances[1]) / 30.0), y.known() != 30)
+    else => {
+      halves = @terms().filter(term => term.1.known() != 0).sum(term => term.0)
+      (F64(60 - @room(chances)) / 60.0, 5.0 * F64(halves) / m, halves > 2)
+    }
+  }
+}
+
+// The margins include the widest that's true, unless that's so small that it's slow to measure.
+test "any promise lands, and if it's true or needless, with its chance and within its limit" (
+  promise: Promise,
+  p: Tenths,
+  q: Tenths,
+) {
+  set_time_limit(120s)
+  chances = promise.terms().map(term => term.1.thirtieths(p, q))
+  room = promise.room(chances)
+  for margin in if room >= 6 { [min(room, 59), 30] } else { [50, 30] } {
+    if promise.terms().any(term => term.0 < 0) or not promise.can_be_kept(margin) { continue }
+    coin = promise.coin(coins.source("p"), coins.source("q"), margin)
+    found = measure(coin, name => F64(if name == "p" { p } else { q }) / 10.0, width: 1e-4)
+    (chance, max_flips, needs_promise) = promise.expected(chances, F64(margin) / 60.0)
+    if room >= margin or not needs_promise {
+      expect found.low - 1e-12 <= chance <= found.high + 1e-12
+      expect found.flips <= if needs_promise { max_flips } else { min(max_flips, 1.0 + 1e-12) }
+    }
+  }
+}
+
 // Answers at random, and keeps its own record of what it was asked.
 type Supplier { rng: random.Rng, asked: List<Request> = [] }
 
@@ -273,12 +402,7 @@ fn Supplier.draw(edit self, request: Request) -> Bool {
 
 fn flips_in(asked: [Request]) -> Int { asked.count(request => request is :flip(_)) }
 
-test "pausing changes nothing, budgets hold, and the cost is what was supplied" (
-  recipe: Recipe,
-  seed: Int,
-  grants: List<(Sixths, Sixths)>,
-) {
-  coin = coin_of(recipe) else return
+fn expect_honest_run(coin: Coin, seed: Int, grants: [(Sixths, Sixths)]) {
   var run = coin.start(), supplier = Supplier { rng: random.new(seed) }
   for (flips, fair_bits) in grants {
     start = supplier.asked.size
@@ -297,4 +421,29 @@ test "pausing changes nothing, budgets hold, and the cost is what was supplied" 
   var plain = coin.start(), again = Supplier { rng: random.new(seed) }
   for request in supplier.asked { plain.answer(request, again.draw(request)) }
   expect plain.status() == run.status() and plain.machine == run.machine
+}
+
+test "pausing changes nothing, budgets hold, and the cost is what was supplied" (
+  recipe: Recipe,
+  seed: Int,
+  grants: List<(Sixths, Sixths)>,
+) {
+  expect_honest_run(coin_of(recipe) else return, seed, grants)
+}
+
+type Promises = List<(Promise, Twelfths, Step)> where it.size <= 3
+
+test "so it is with promises, true or false, in and around any other step" (
+  recipe: ShortRecipe,
+  promises: Promises,
+  seed: Int,
+  grants: List<(Sixths, Sixths)>,
+) {
+  var coin = coin_of(recipe) else return
+  q = coins.source("q")
+  for (promise, twelfths, step) in promises {
+    coin = combined(step, promise.coin(coin, q, 5 * twelfths), q) catch coins.Refusal { continue }
+  }
+
+  expect_honest_run(coin, seed, grants + List.filled(40, (Sixths(3), Sixths(6))))
 }
