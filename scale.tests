@@ -17,6 +17,16 @@ test "a mixture of 1/2, 1/6, 1/12 and so on takes little memory for each part" {
   expect bytes_per_part(weights) < 4000
 }
 
+test "so does a sum of constants with many denominators" {
+  parts = List.filled_by(10_000, k => {
+    (fraction(k + 2), coins.constant(fraction(1, (k + 1) * (k + 2) * (k + 2))))
+  })
+
+  expect sim.bytes_allocated(() => { _ = coins.sum(parts, fraction(1, 10_001)) }) / parts.size
+    < 8000
+  expect coins.sum(parts, fraction(1, 10_000)) fails :false_promise
+}
+
 type Digits = Int where 1 <= it <= 14
 
 test "any mixture of groups takes memory in step with its size" (seed: Int, digits: Digits) {
