@@ -1,5 +1,7 @@
 // The formulas that claims describe coins by. Nothing here is built or run.
 
+part proofs/formula
+
 import ./rational { Rational, mix, one, ratio, zero }
 
 // What the package is never told. A claim about every World holds whatever the sources' chances
@@ -51,24 +53,39 @@ pub spec fn World.bracket(self, x: Rational, k: Int) -> Rational {
 
 // The chance that a walk lands heads from this height, if it steps down or up with the odds x to 1.
 // walk.stet has its rules. If x is far enough below 1, this comes to exactly x^height. Otherwise
-// it's whatever those rules lead to, up to a limit that's more than a run could count to.
+// it's whatever those rules lead to.
 pub spec fn World.walk(self, x: Rational, height: Int, limit: Int) -> Rational {
   opaque
 
   require limit >= 1
-  decreases @terms - limit
-  claim result.is_chance()
-
-  raised = x.times(ratio(limit + 2, limit))
-  onward = if limit <= @terms {
-    @walk(raised, limit, 2 * limit)
-  } else if raised.is_chance() {
-    raised.power(limit)
-  } else {
-    one()
+  claim if x.numerator >= 0 and 0 <= height <= limit { result.is_chance() } by {
+    ends_of_climb(x, height, limit)
+    a_toll_is_uncertain(limit)
   }
 
-  mix(climb(x, height, limit), toll(limit).times(onward), one())
+  mix(climb(x, height, limit), toll(limit).times(@past_toll(x, limit)), one())
+}
+
+// The same, once it has passed the toll at this limit. A limit that's more than a run could count
+// to is taken as the last.
+spec fn World.past_toll(self, x: Rational, limit: Int) -> Rational {
+  opaque
+
+  require limit >= 1
+  decreases @terms - limit
+  claim if x.numerator >= 0 { result.is_chance() } by {
+    rational.signs(ratio(limit + 2, limit), x)
+    sign_of_power(raised(x, limit), limit)
+    ends_of_climb(raised(x, limit), limit, 2 * limit)
+    a_toll_is_uncertain(2 * limit)
+  }
+
+  higher = raised(x, limit)
+  if limit > @terms {
+    return if higher.is_chance() { higher.power(limit) } else { one() }
+  }
+
+  mix(climb(higher, limit, 2 * limit), toll(2 * limit).times(@past_toll(higher, 2 * limit)), one())
 }
 
 pub spec fn toll(limit: Int) -> Rational {
@@ -77,14 +94,19 @@ pub spec fn toll(limit: Int) -> Rational {
   ratio(limit, limit + 2).power(limit)
 }
 
+pub spec fn raised(x: Rational, limit: Int) -> Rational {
+  require limit >= 1
+
+  ratio(limit + 2, limit).times(x)
+}
+
 // The chance that such a walk gets to the limit before it gets to 0. This is the gambler's ruin.
-pub spec fn climb(x: Rational, height: Int, limit: Int) -> Rational {
-  below = powers_below(x, height)
-  rational.share(below, x.power(height).times(powers_below(x, limit - height)))
+spec fn climb(x: Rational, height: Int, limit: Int) -> Rational {
+  powers_below(x, height).divided_by(powers_below(x, limit))
 }
 
 // 1 + x + ... + x^(n - 1).
-pub spec fn powers_below(x: Rational, n: Int) -> Rational {
+spec fn powers_below(x: Rational, n: Int) -> Rational {
   if n <= 0 { zero() } else { powers_below(x, n - 1).plus(x.power(n - 1)) }
 }
 

@@ -50,6 +50,15 @@ internal fn Fraction.plus(self, other: Fraction) -> Fraction {
 }
 
 internal fn Fraction.times(self, other: Fraction) -> Fraction {
+  claim result.value() == @value().times(other.value()) by {
+    rational.times_of_ratios(
+      @numerator.value(),
+      @denominator.value(),
+      other.numerator.value(),
+      other.denominator.value(),
+    )
+  }
+
   reduced(@numerator.mul(other.numerator), @denominator.mul(other.denominator))
 }
 
@@ -59,6 +68,8 @@ internal fn Fraction.is_at_most(self, other: Fraction) -> Bool {
 
 // It adds half by half, since a running total can be as long as the whole list.
 internal fn sum(values: [Fraction]) -> Fraction {
+  decreases values.size
+
   match values {
     [] => zero()
     [only] => only

@@ -3,7 +3,7 @@
 // Plans are only made by the functions here, which replace any that needs no randomness with
 // `certain`. So every other plan draws at least once, and a budget of draws can always stop a run.
 
-part walk, proofs/plan
+part walk, proofs/plan, proofs/walk
 
 import big { Nat }
 import ./chance { Chance }

@@ -31,6 +31,10 @@ pub spec fn Rational.is_chance(self) -> Bool { 0 <= @numerator <= @denominator }
 // Whether it's strictly between 0 and 1.
 pub spec fn Rational.is_uncertain(self) -> Bool { 0 < @numerator < @denominator }
 
+pub spec fn Rational.is_at_most(self, other: Rational) -> Bool {
+  @numerator * other.denominator <= other.numerator * @denominator
+}
+
 pub spec fn Rational.plus(self, other: Rational) -> Rational {
   opaque
   ratio(
@@ -47,6 +51,14 @@ pub spec fn Rational.times(self, other: Rational) -> Rational {
   }
 
   ratio(@numerator * other.numerator, @denominator * other.denominator)
+}
+
+// It's taken as 0 unless the other is positive.
+pub spec fn Rational.divided_by(self, other: Rational) -> Rational {
+  opaque
+
+  if other.numerator <= 0 { return zero() }
+  ratio(@numerator * other.denominator, @denominator * other.numerator)
 }
 
 // 1 minus this number.

@@ -16,14 +16,21 @@ part of plan
 
 // What stays the same from one toll to the next.
 type Stage { part: Plan, factor: Fraction, limit: Nat }
-  claim not @part.is_always(false) and @factor.numerator.value() > 0
+  claim not @part.is_always(false) and @factor.numerator.value() > 0 and @limit.value() > 0
 
 // Each step is paid for with a draw, so no run gets to the end of a u64.
 pub type Walk { stage: Frozen<Stage>, height: u64 }
   claim 0 < @height < @stage.limit.value()
 
 // cp, which is above 1 only if a promise is false.
-spec fn Stage.odds(self, world: World) -> Rational { @factor.value().times(@part.chance(world)) }
+spec fn Stage.odds(self, world: World) -> Rational {
+  claim result.numerator >= 0 and (result.numerator > 0) == (@part.chance(world).numerator > 0) by {
+    rational.sign_of_ratio(@factor.numerator.value(), @factor.denominator.value())
+    rational.signs(@factor.value(), @part.chance(world))
+  }
+
+  @factor.value().times(@part.chance(world))
+}
 
 pub spec fn Walk.step_chance(self, world: World) -> Rational {
   rational.share(@stage.odds(world), rational.one())
@@ -31,7 +38,7 @@ pub spec fn Walk.step_chance(self, world: World) -> Rational {
 
 // The chance of heads that's left once a walk has gone up by this much.
 pub spec fn Walk.chance_after(self, rise: Int, world: World) -> Rational {
-  claim result.is_chance()
+  claim if -1 <= rise <= 1 { result.is_chance() }
 
   world.walk(@stage.odds(world), @height + rise, @stage.limit.value())
 }
@@ -49,12 +56,28 @@ pub fn walk(part: Plan, factor: Fraction, margin: Fraction) -> Plan {
 
 // Lands heads, for a step down, with the odds cp to 1.
 pub fn Walk.step(self) -> Plan {
+  claim result.value is :race(race) and race.pick.value is :known(_)
+  claim every world: World { result.chance(world) == @step_chance(world) } by {
+    rational.weighted_share(
+      @stage.factor.numerator.value(),
+      @stage.factor.denominator.value(),
+      @stage.part.chance(world),
+      rational.one(),
+    )
+  }
+
   odds = Chance.from_odds(@stage.factor.numerator.magnitude, @stage.factor.denominator.magnitude)
   Frozen.of(Step.race(Race { pick: known(odds), if_heads: @stage.part, if_tails: certain(true) }))
 }
 
 // What's left to toss once a step has landed.
 pub fn Walk.after(self, is_down: Bool) -> Plan {
+  claim every world: World {
+    result.chance(world) == @chance_after(if is_down { -1 } else { 1 }, world)
+  } by {
+    formula.ends_of_walk(@stage.odds(world), @stage.limit.value(), world)
+  }
+
   height = if is_down { @height - 1 } else { @height + 1 }
   if height == 0 { return certain(true) }
   if Nat.from_u64(height).compare(@stage.limit) < 0 {
@@ -65,11 +88,24 @@ pub fn Walk.after(self, is_down: Bool) -> Plan {
 }
 
 fn Stage.toll(self) -> Plan {
+  claim every world: World { result.chance(world) == formula.toll(@limit.value()) }
+
   power(known(Chance.from_odds(@limit, Nat.from_u64(2))), @limit)
 }
 
 fn Stage.next(self) -> Stage {
+  claim result.limit.value() == 2 * @limit.value()
+  claim every world: World {
+    result.odds(world) == formula.raised(@odds(world), @limit.value())
+  } by {
+    rational.times_regroups(
+      ratio(@limit.value() + 2, @limit.value()),
+      @factor.value(),
+      @part.chance(world),
+    )
+  }
+
   n = @limit.to_integer()
-  factor = @factor.times(fractions.reduced(n.add_int(2), n))
+  factor = fractions.reduced(n.add_int(2), n).times(@factor)
   Stage { part: @part, factor, limit: @limit.add(@limit) }
 }

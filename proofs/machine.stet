@@ -111,6 +111,7 @@ proof fn a_plan_starts_well(plan: Plan, world: World) {
   claim starts_well(plan, world)
 
   if plan.value is :race(race) { a_round_keeps_the_chance(race, world) }
+  if plan.value is :walk(walk) { plans.a_step_keeps_the_chance(walk, world) }
   if plan.value is :series(Series { part }) {
     a_trial_keeps_the_chance(part.chance(world), 1, world)
   }

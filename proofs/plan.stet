@@ -84,7 +84,10 @@ pub proof fn no_certainty_is_hidden(plan: Plan, world: World) {
       ends_of_average(b, p, 0, b.size - 1, true)
       ends_of_average(b, p, 0, b.size - 1, false)
     }
-    :walk(walk) => no_certainty_is_hidden(walk.stage.part, world)
+    :walk(Walk { stage, height }) => {
+      no_certainty_is_hidden(stage.part, world)
+      formula.a_walk_is_uncertain(stage.odds(world), height, stage.limit.value(), world)
+    }
   }
 }
 

@@ -436,3 +436,152 @@ pub proof fn mix_of_numerators(h: Int, s: Int, a: Int, b: Int, d: Int) {
 
   same_value(over(h, s).mix(over(a, d), over(b, d)), over(h * a + (s - h) * b, s * d))
 }
+
+spec fn Written.divided_by(self, other: Written) -> Written {
+  require other.top > 0
+
+  proof quotient_of_ratios(@top, @bottom, other.top, other.bottom)
+
+  Written {
+    value: @value.divided_by(other.value),
+    top: @top * other.bottom,
+    bottom: @bottom * other.top,
+  }
+}
+
+proof fn quotient_of_ratios(a: Int, b: Int, c: Int, d: Int) {
+  require b > 0, c > 0, d > 0
+  claim ratio(a, b).divided_by(ratio(c, d)) == ratio(a * d, b * c)
+
+  (x, y) = (ratio(a, b), ratio(c, d))
+  same_ratio(x.numerator * y.denominator, x.denominator * y.numerator, a * d, b * c)
+}
+
+pub proof fn order_of_ratios(a: Int, b: Int, c: Int, d: Int) {
+  require b > 0, d > 0
+  claim ratio(a, b).is_at_most(ratio(c, d)) == (a * d <= c * b)
+
+  (x, y) = (ratio(a, b), ratio(c, d))
+  prove (y.numerator * x.denominator - x.numerator * y.denominator) * (b * d)
+    == (c * b - a * d) * (x.denominator * y.denominator)
+}
+
+proof fn same_order(x: Written, y: Written) {
+  claim x.value.is_at_most(y.value) == (x.top * y.bottom <= y.top * x.bottom)
+
+  order_of_ratios(x.top, x.bottom, y.top, y.bottom)
+}
+
+pub proof fn sign_of_ratio(n: Int, d: Int) {
+  require d > 0
+  claim (ratio(n, d).numerator >= 0) == (n >= 0) and (ratio(n, d).numerator > 0) == (n > 0)
+}
+
+pub proof fn signs(x: Rational, y: Rational) {
+  require x.numerator >= 0, y.numerator >= 0
+  claim x.times(y).numerator >= 0 and x.plus(y).numerator >= 0
+  claim (x.times(y).numerator > 0) == (x.numerator > 0 and y.numerator > 0)
+  claim (x.plus(y).numerator > 0) == (x.numerator > 0 or y.numerator > 0)
+
+  (product, total) = (written(x).times(written(y)), written(x).plus(written(y)))
+  sign_of_ratio(product.top, product.bottom)
+  sign_of_ratio(total.top, total.bottom)
+}
+
+pub proof fn adding_raises(low: Rational, x: Rational, more: Rational) {
+  require low.is_at_most(x), more.numerator >= 0
+  claim low.is_at_most(x.plus(more))
+  claim if more.numerator > 0 { not x.plus(more).is_at_most(low) }
+
+  total = written(x).plus(written(more))
+  same_order(written(low), total)
+  same_order(total, written(low))
+  mul_monotonic(low.numerator * x.denominator, x.numerator * low.denominator, more.denominator)
+}
+
+pub proof fn ends_of_quotient(x: Rational, y: Rational) {
+  require x.numerator >= 0, y.numerator > 0, x.is_at_most(y)
+  claim x.divided_by(y).is_chance()
+  claim (x.divided_by(y) == zero()) == (x.numerator == 0)
+  claim (x.divided_by(y) == one()) == y.is_at_most(x)
+
+  quotient = written(x).divided_by(written(y))
+  ratio_is_chance(quotient.top, quotient.bottom)
+  ends_of_ratio(quotient.top, quotient.bottom)
+}
+
+pub proof fn power_of_product(x: Rational, y: Rational, n: Int) {
+  decreases n
+  claim x.power(n).times(y.power(n)) == x.times(y).power(n)
+
+  if n <= 0 {
+    plain_products(one())
+  } else {
+    power_of_product(x, y, n - 1)
+    (a, b, c, d) = (written(x), written(y), written(x.power(n - 1)), written(y.power(n - 1)))
+    same_value(a.times(c).times(b.times(d)), a.times(b).times(c.times(d)))
+  }
+}
+
+// If s adds up the powers of x below x^n, and x^n is 1 - (1 - x)s, the next power follows suit.
+pub proof fn one_more_power(s: Rational, x: Rational) {
+  claim mix(s.plus(mix(s, x, one())), x, one()) == x.times(mix(s, x, one()))
+
+  (a, b) = (written(s), written(x))
+  power = a.mix(b, over(1, 1))
+  scaled(b.times(power), a.bottom, a.plus(power).mix(b, over(1, 1)))
+}
+
+// s adds up the powers of x below y, which is one of them, and t those below a walk's limit.
+pub proof fn a_step_keeps_the_climb(x: Rational, s: Rational, y: Rational, t: Rational) {
+  require x.numerator >= 0, t.numerator > 0
+  claim s.plus(y).divided_by(t)
+    == mix(share(x, one()), s.divided_by(t), s.plus(y).plus(x.times(y)).divided_by(t))
+
+  (a, b, c) = (written(x), written(s), written(y))
+  down = over(a.top, a.top + a.bottom)
+  share_of_written(a, over(1, 1), a.top, a.bottom, a.bottom)
+  scaled(
+    b.plus(c),
+    down.bottom * b.bottom * a.bottom * c.bottom,
+    down.mix(b, b.plus(c).plus(a.times(c))),
+  )
+  mix_of_quotients(down.value, s, s.plus(y).plus(x.times(y)), t)
+}
+
+proof fn mix_of_quotients(w: Rational, x: Rational, y: Rational, t: Rational) {
+  require t.numerator > 0
+  claim mix(w, x.divided_by(t), y.divided_by(t)) == mix(w, x, y).divided_by(t)
+
+  (v, a, b, c) = (written(w), written(x), written(y), written(t))
+  scaled(v.mix(a, b).divided_by(c), c.top, v.mix(a.divided_by(c), b.divided_by(c)))
+}
+
+pub proof fn a_climb_cancels(s: Rational, t: Rational, x: Rational) {
+  require t.numerator > 0
+  claim mix(s.divided_by(t), mix(t, x, one()), one()) == mix(s, x, one())
+
+  (a, b, c) = (written(s), written(t), written(x))
+  scaled(
+    a.mix(c, over(1, 1)),
+    b.top * b.bottom,
+    a.divided_by(b).mix(b.mix(c, over(1, 1)), over(1, 1)),
+  )
+}
+
+// (1 - 4/n)(1 + 2/n) is below 1 - 4/2n.
+pub proof fn a_toll_leaves_room(x: Rational, n: Int) {
+  require n >= 1, x.numerator >= 0, x.numerator * n <= (n - 4) * x.denominator
+
+  spec higher = ratio(n + 2, n).times(x)
+  claim higher.is_chance() and higher.numerator * (2 * n) <= (2 * n - 4) * higher.denominator
+  claim ratio(n, n + 2).times(higher) == x
+
+  y = over(n + 2, n).times(written(x))
+  same_value(over(n, n + 2).times(y), written(x))
+  mul_monotonic(x.numerator * n, (n - 4) * x.denominator, n + 2)
+  prove y.top * n <= (n - 2) * y.bottom
+  sign_of_ratio(y.top, y.bottom)
+  same_order(y, over(n - 2, n))
+  same_order(written(higher), over(n - 2, n))
+}
