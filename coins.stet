@@ -12,7 +12,7 @@ import ./fraction as fractions { values_of }
 import ./machine { Machine }
 import ./plan as plans { Plan, Share }
 import ./polynomial { Polynomial }
-import ./rational { mix, ratio }
+import ./rational { has_room, mix, ratio }
 import ./run as runs
 
 pub type Fraction = fractions.Fraction
@@ -50,6 +50,10 @@ pub spec fn Coin.is_plainly(self, side: Bool) -> Bool {
 pub spec fn Coin.has_odds(self, x: Rational, y: Rational, world: World) -> Bool {
   @plan.has_odds(x, y, world)
 }
+
+// The chances that a promise is judged by: a constant's own, and otherwise 0 and 1.
+pub spec fn Coin.lowest_chance(self) -> Rational { @plan.bound(false) }
+pub spec fn Coin.highest_chance(self) -> Rational { @plan.bound(true) }
 
 // Why a description isn't a coin.
 pub type Refusal =
@@ -96,6 +100,7 @@ pub fn fraction(numerator: Int, denominator: Int = 1) -> Fraction fails ZeroDeno
 // Returns a coin whose chance is unknown. A run asks for its flips by this name.
 pub fn source(name: Str) -> Coin {
   claim every world: World { result.chance(world) == world.chance_of(name) }
+  claim result.lowest_chance() == rational.zero() and result.highest_chance() == rational.one()
 
   Coin { plan: plans.source(name) }
 }
@@ -106,6 +111,10 @@ pub fn constant(value: Fraction) -> Coin fails Refusal {
   claim if succeeds { result.is_plainly(false) == value.is_zero() }
   claim if succeeds {
     every world: World { result.chance(world) == value.value() }
+  }
+
+  claim if succeeds {
+    result.lowest_chance() == value.value() and result.highest_chance() == value.value()
   }
 
   Coin { plan: plans.known(to_chance(value)) }
@@ -316,7 +325,36 @@ pub fn Coin.polynomial(self, coefficients: [Fraction], max_degree: Int = 10_000)
 // cp, where c is the factor. The caller promises that this is at most 1 - m, where m is the margin.
 // It's a sum of one part.
 pub fn Coin.multiple(self, factor: Fraction, margin: Fraction) -> Coin fails Refusal {
-  sum([(factor, self)], margin)
+  spec m = margin.value()
+
+  claim succeeds
+    == (margin.is_margin()
+      and not factor.is_negative()
+      and has_room(factor.value().times(@lowest_chance()), m, rational.one()))
+  claim if succeeds {
+    every world: World {
+      cp = factor.value().times(@chance(world))
+      if factor.is_chance() or has_room(cp, m, rational.one()) { result.chance(world) == cp }
+    }
+  }
+
+  parts = [(factor, self)]
+  proof {
+    rational.sum_by_halves(parts.map(part => part.0.value().times(part.1.lowest_chance())))
+    rational.sum_by_halves(parts.map(part => if part.1.is_plainly(false) {
+      rational.zero()
+    } else {
+      part.0.value()
+    }))
+
+    prove every world: World {
+      weighted_sum(parts, world) == factor.value().times(@chance(world))
+    } by {
+      rational.sum_by_halves(parts.map(part => part.0.value().times(part.1.chance(world))))
+    }
+  }
+
+  sum(parts, margin)
 }
 
 // The sum of each weight times its coin's chance. The caller promises that this is at most 1 - m,
@@ -325,11 +363,35 @@ pub fn Coin.multiple(self, factor: Fraction, margin: Fraction) -> Coin fails Ref
 // It takes at most 10W/m tosses of the coins on average, where W totals the weights of those that
 // aren't plainly 0. If W is at most 1, it takes one toss at most, and is exact for any chances.
 pub fn sum(parts: [(Fraction, Coin)], margin: Fraction) -> Coin fails Refusal {
+  spec m = margin.value()
+
+  claim succeeds
+    == (margin.is_margin()
+      and (every part in parts { not part.0.is_negative() })
+      and has_room(lowest_sum(parts), m, rational.one()))
+  claim if succeeds {
+    every world: World {
+      total = weighted_sum(parts, world)
+      if counted_weight(parts).is_chance() or has_room(total, m, rational.one()) {
+        result.chance(world) == total
+      }
+    }
+  }
+
   check_margin(margin)
+  for part in parts { _ = nonnegative_numerator(part.0) }
   shares = parts.map(((weight, coin)) => Share { weight, plan: coin.plan })
-  for share in shares { _ = nonnegative_numerator(share.weight) }
-  lowest = fractions.sum(parts.map(((weight, coin)) => weight.times(coin.lowest())))
-  check_room(lowest, margin, fractions.one())
+  lowest = parts.map(((weight, coin)) => weight.times(coin.lowest()))
+  proof {
+    prove values_of(lowest) == parts.map(part => part.0.value().times(part.1.lowest_chance()))
+    prove plans.counted_weights(shares)
+      == parts.map(part => if part.1.is_plainly(false) { rational.zero() } else { part.0.value() })
+    prove every world: World {
+      plans.weighted(shares, world) == parts.map(part => part.0.value().times(part.1.chance(world)))
+    }
+  }
+
+  check_room(fractions.sum(lowest), margin, fractions.one())
   Coin { plan: plans.sum(shares, margin) }
 }
 
@@ -425,4 +487,17 @@ pub spec fn total_weight(parts: [(Fraction, Coin)]) -> Rational {
 
 pub spec fn weighted_sum(parts: [(Fraction, Coin)], world: World) -> Rational {
   rational.sum(parts.map(part => part.0.value().times(part.1.chance(world))))
+}
+
+// The total weight of the parts that aren't plainly 0.
+pub spec fn counted_weight(parts: [(Fraction, Coin)]) -> Rational {
+  rational.sum(parts.map(part => if part.1.is_plainly(false) {
+    rational.zero()
+  } else {
+    part.0.value()
+  }))
+}
+
+pub spec fn lowest_sum(parts: [(Fraction, Coin)]) -> Rational {
+  rational.sum(parts.map(part => part.0.value().times(part.1.lowest_chance())))
 }

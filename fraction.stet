@@ -43,6 +43,15 @@ internal fn one() -> Fraction {
 }
 
 internal fn Fraction.plus(self, other: Fraction) -> Fraction {
+  claim result.value() == @value().plus(other.value()) by {
+    rational.plus_of_ratios(
+      @numerator.value(),
+      @denominator.value(),
+      other.numerator.value(),
+      other.denominator.value(),
+    )
+  }
+
   reduced(
     @numerator.mul(other.denominator).add(other.numerator.mul(@denominator)),
     @denominator.mul(other.denominator),
@@ -63,12 +72,24 @@ internal fn Fraction.times(self, other: Fraction) -> Fraction {
 }
 
 internal fn Fraction.is_at_most(self, other: Fraction) -> Bool {
+  claim result == @value().is_at_most(other.value()) by {
+    rational.order_of_ratios(
+      @numerator.value(),
+      @denominator.value(),
+      other.numerator.value(),
+      other.denominator.value(),
+    )
+  }
+
   @numerator.mul(other.denominator).compare(other.numerator.mul(@denominator)) <= 0
 }
 
 // It adds half by half, since a running total can be as long as the whole list.
 internal fn sum(values: [Fraction]) -> Fraction {
   decreases values.size
+  claim result.value() == rational.sum(values_of(values)) by {
+    rational.sum_by_halves(values_of(values))
+  }
 
   match values {
     [] => zero()

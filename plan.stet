@@ -55,6 +55,15 @@ pub spec fn Step.has_odds(self, x: Rational, y: Rational, world: World) -> Bool 
     or (x == rational.zero() and y == rational.zero() and @is_always(true))
 }
 
+// A constant's chance. For any other plan, it's the end of the range that's on this side.
+pub spec fn Step.bound(self, side: Bool) -> Rational {
+  match self {
+    :certain(only) => certainty(only)
+    :known(known) => known.chance.value()
+    else => certainty(side)
+  }
+}
+
 pub type Known { pub readonly chance: Chance }
   claim @chance.certain_side() is none
 
@@ -238,6 +247,14 @@ pub spec fn weighted(shares: [Share], world: World) -> [Rational] {
   shares.map(share => share.weighted(world))
 }
 
+pub spec fn counted_weights(shares: [Share]) -> [Rational] {
+  shares.map(share => if share.plan.is_always(false) {
+    rational.zero()
+  } else {
+    share.weight.value()
+  })
+}
+
 // Returns one share that stands for all of these. It has their total weight, and tosses one of
 // their plans, picked in proportion to its weight.
 //
@@ -304,8 +321,21 @@ fn pool_two(first: Share, second: Share) -> Share {
 // that has to be at most 1 minus the margin.
 pub fn sum(shares: [Share], margin: Fraction) -> Plan {
   proved require margin.is_margin() and every share in shares { not share.weight.is_negative() }
+  spec is_light = rational.sum(counted_weights(shares)).is_chance()
 
-  whole = pool(shares.map(share => share.counted()))
+  claim every world: World {
+    total = rational.sum(weighted(shares, world))
+    if is_light or rational.has_room(total, margin.value(), rational.one()) {
+      result.chance(world) == total
+    }
+  }
+
+  claim is_light or every world: World { result.chance(world) != rational.one() }
+
+  counted = shares.map(share => share.counted())
+  prove weights(counted) == counted_weights(shares)
+  prove every world: World { weighted(counted, world) == weighted(shares, world) }
+  whole = pool(counted)
   match Chance.of(whole.weight) {
     some(weight) => both(known(weight), whole.plan)
     none => walk(whole.plan, whole.weight, margin)
@@ -314,6 +344,11 @@ pub fn sum(shares: [Share], margin: Fraction) -> Plan {
 
 // A part that's plainly 0 adds nothing to a sum, so its weight isn't counted.
 fn Share.counted(self) -> Share {
+  claim every world: World { result.weighted(world) == @weighted(world) } by {
+    rational.plain_products(@weight.value())
+    rational.plain_products(rational.zero())
+  }
+
   if certain_side(@plan) == false { Share { weight: fractions.zero(), plan: @plan } } else { self }
 }
 
@@ -329,6 +364,10 @@ pub fn difference(first: Plan, second: Plan, margin: Fraction) -> Plan {
 
 // Returns the chance of a plan that's a constant.
 pub fn constant_chance(plan: Plan) -> Fraction? {
+  claim every side: Bool {
+    plan.bound(side) == if result is some(chance) { chance.value() } else { certainty(side) }
+  }
+
   match plan.value {
     :certain(side) => if side { fractions.one() } else { fractions.zero() }
     :known(Known { chance }) =>

@@ -1,10 +1,10 @@
 // Rules about several calls together. This file is only here for its proofs, and the package's
 // users can't import it.
 
-import ./coins { Budget, Coin, NotRequested, Outcome, Refusal, Request, Run, World }
+import ./coins { Budget, Coin, Fraction, NotRequested, Outcome, Refusal, Request, Run, World }
 import ./machine
 import ./plan as plans
-import ./rational { Rational, certainty, mix, ratio }
+import ./rational { Rational, certainty, has_room, mix, ratio }
 
 // A run's chance starts as its coin's, no draw changes it on average, and it ends as 1 for heads or
 // 0 for tails. So a run that's sure to land, lands heads with just its coin's chance.
@@ -50,6 +50,50 @@ pub proof fn no_certainty_is_hidden(coin: Coin, world: World) {
   claim coin.is_plainly(true) or coin.is_plainly(false) or coin.chance(world).is_uncertain()
 
   plans.no_certainty_is_hidden(coin.plan, world)
+}
+
+// A promise that's true of some chances of the sources is never refused as false.
+
+proof fn a_chance_is_within_its_bounds(coin: Coin, world: World) {
+  claim coin.lowest_chance().is_at_most(coin.chance(world))
+  claim coin.chance(world).is_at_most(coin.highest_chance())
+}
+
+pub fn a_true_sum_is_accepted(parts: [(Fraction, Coin)], margin: Fraction) fails Refusal {
+  proved require margin.is_margin() and every part in parts { not part.0.is_negative() }
+  claim every world: World {
+    if has_room(coins.weighted_sum(parts, world), margin.value(), rational.one()) { succeeds }
+  } by {
+    a_sum_is_at_least_its_lowest(parts, world)
+    rational.more_room(
+      coins.lowest_sum(parts),
+      coins.weighted_sum(parts, world),
+      margin.value(),
+      rational.one(),
+      rational.one(),
+    )
+  }
+
+  _ = coins.sum(parts, margin)
+}
+
+proof fn a_sum_is_at_least_its_lowest(parts: [(Fraction, Coin)], world: World) {
+  require every part in parts { not part.0.is_negative() }
+  claim coins.lowest_sum(parts).is_at_most(coins.weighted_sum(parts, world))
+
+  lowest = parts.map(part => part.0.value().times(part.1.lowest_chance()))
+  actual = parts.map(part => part.0.value().times(part.1.chance(world)))
+  prove every i in 0..parts.size { lowest[i].is_at_most(actual[i]) } by {
+    a_chance_is_within_its_bounds(parts[i].1, world)
+    rational.times_keeps_order(
+      parts[i].0.numerator.value(),
+      parts[i].0.denominator.value(),
+      parts[i].1.lowest_chance(),
+      parts[i].1.chance(world),
+    )
+  }
+
+  rational.sums_keep_order(lowest, actual)
 }
 
 // A weight or a rate that's left out is 1.

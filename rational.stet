@@ -43,6 +43,14 @@ pub spec fn Rational.plus(self, other: Rational) -> Rational {
   )
 }
 
+pub spec fn Rational.minus(self, other: Rational) -> Rational {
+  opaque
+  ratio(
+    @numerator * other.denominator - other.numerator * @denominator,
+    @denominator * other.denominator,
+  )
+}
+
 pub spec fn Rational.times(self, other: Rational) -> Rational {
   opaque
 
@@ -76,6 +84,11 @@ pub spec fn Rational.power(self, n: Int) -> Rational {
   opaque
 
   if n <= 0 { one() } else { @times(@power(n - 1)) }
+}
+
+// Whether `high` is above `low` by at least the margin.
+pub spec fn has_room(low: Rational, margin: Rational, high: Rational) -> Bool {
+  low.plus(margin).is_at_most(high)
 }
 
 pub spec fn sum(terms: [Rational]) -> Rational {

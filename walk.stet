@@ -46,6 +46,16 @@ pub spec fn Walk.chance_after(self, rise: Int, world: World) -> Rational {
 // Lands heads with the chance cp, if that's at most 1 minus the margin.
 pub fn walk(part: Plan, factor: Fraction, margin: Fraction) -> Plan {
   proved require factor.numerator.value() > 0 and margin.is_margin()
+  claim every world: World {
+    x = factor.value().times(part.chance(world))
+    if rational.has_room(x, margin.value(), rational.one()) { result.chance(world) == x }
+  } by {
+    a_new_walk(result, part, factor, margin, world)
+  }
+
+  claim every world: World { result.chance(world) != rational.one() } by {
+    a_new_walk(result, part, factor, margin, world)
+  }
 
   if certain_side(part) == false { return part }
   split = margin.denominator.mul_int(4).magnitude.div_rem(margin.numerator.magnitude)

@@ -585,3 +585,72 @@ pub proof fn a_toll_leaves_room(x: Rational, n: Int) {
   same_order(y, over(n - 2, n))
   same_order(written(higher), over(n - 2, n))
 }
+
+pub proof fn a_limit_fits_the_room(x: Rational, n: Int, d: Int, limit: Int) {
+  require d > 0, limit > 0, limit * n >= 4 * d, has_room(x, ratio(n, d), one())
+  claim x.numerator * limit <= (limit - 4) * x.denominator
+
+  same_order(written(x).plus(over(n, d)), over(1, 1))
+  mul_monotonic(x.numerator * d + n * x.denominator, x.denominator * d, limit)
+  mul_monotonic(4 * d, limit * n, x.denominator)
+  prove x.numerator * limit * d <= (limit - 4) * x.denominator * d
+}
+
+pub proof fn order_chains(x: Rational, y: Rational, z: Rational) {
+  require x.is_at_most(y), y.is_at_most(z)
+  claim x.is_at_most(z)
+
+  mul_monotonic(x.numerator * y.denominator, y.numerator * x.denominator, z.denominator)
+  mul_monotonic(y.numerator * z.denominator, z.numerator * y.denominator, x.denominator)
+  prove x.numerator * z.denominator * y.denominator <= z.numerator * x.denominator * y.denominator
+}
+
+proof fn plus_keeps_order(x: Rational, y: Rational, z: Rational) {
+  require x.is_at_most(y)
+  claim x.plus(z).is_at_most(y.plus(z)) and z.plus(x).is_at_most(z.plus(y))
+
+  (a, b, c) = (written(x), written(y), written(z))
+  mul_monotonic(a.top * b.bottom, b.top * a.bottom, c.bottom * c.bottom)
+  same_order(a.plus(c), b.plus(c))
+  same_order(c.plus(a), c.plus(b))
+}
+
+pub proof fn times_keeps_order(n: Int, d: Int, x: Rational, y: Rational) {
+  require n >= 0, d > 0, x.is_at_most(y)
+  claim ratio(n, d).times(x).is_at_most(ratio(n, d).times(y))
+
+  mul_monotonic(x.numerator * y.denominator, y.numerator * x.denominator, n * d)
+  same_order(over(n, d).times(written(x)), over(n, d).times(written(y)))
+}
+
+pub proof fn sums_keep_order(xs: [Rational], ys: [Rational]) {
+  require xs.size == ys.size, every i in 0..xs.size { xs[i].is_at_most(ys[i]) }
+  claim sum(xs).is_at_most(sum(ys))
+
+  if xs.size > 0 {
+    last = xs.size - 1
+    sums_keep_order(xs[..last], ys[..last])
+    (a, b) = (sum(xs[..last]), sum(ys[..last]))
+    plus_keeps_order(a, b, xs[last])
+    plus_keeps_order(xs[last], ys[last], b)
+    order_chains(a.plus(xs[last]), b.plus(xs[last]), b.plus(ys[last]))
+  }
+}
+
+// Moving the two ends apart can only make more room.
+pub proof fn more_room(
+  lower: Rational,
+  low: Rational,
+  m: Rational,
+  high: Rational,
+  higher: Rational,
+) {
+  require lower.is_at_most(low), high.is_at_most(higher)
+  claim if has_room(low, m, high) { has_room(lower, m, higher) }
+
+  if has_room(low, m, high) {
+    plus_keeps_order(lower, low, m)
+    order_chains(lower.plus(m), low.plus(m), high)
+    order_chains(lower.plus(m), high, higher)
+  }
+}
