@@ -398,6 +398,22 @@ pub fn sum(parts: [(Fraction, Coin)], margin: Fraction) -> Coin fails Refusal {
 // p - q. The caller promises that this is at least m, the margin. It takes at most 20/m tosses of
 // the two on average, or just one if q is plainly 0 or p is plainly 1.
 pub fn Coin.minus(self, other: Coin, margin: Fraction) -> Coin fails Refusal {
+  spec m = margin.value()
+  spec is_plain = @is_plainly(true) or other.is_plainly(false)
+
+  claim succeeds == (margin.is_margin() and has_room(other.lowest_chance(), m, @highest_chance()))
+  claim if succeeds {
+    every world: World {
+      (p, q) = (@chance(world), other.chance(world))
+      if is_plain or has_room(q, m, p) { result.chance(world) == p.minus(q) }
+    }
+  }
+
+  // It can land heads however false the promise is, which is why a quotient is never 0/0.
+  claim if succeeds and not is_plain {
+    every world: World { result.chance(world) != rational.zero() }
+  }
+
   check_margin(margin)
   check_room(other.lowest(), margin, @highest())
   Coin { plan: plans.difference(@plan, other.plan, margin) }
@@ -406,8 +422,25 @@ pub fn Coin.minus(self, other: Coin, margin: Fraction) -> Coin fails Refusal {
 // p / q. The caller promises that q - p is at least m, the margin. It takes at most 21/(mq) tosses
 // of the two on average, just one if q is plainly 1, and none if p is plainly 0.
 pub fn Coin.divided_by(self, other: Coin, margin: Fraction) -> Coin fails Refusal {
+  spec m = margin.value()
+  spec is_plain = @is_plainly(false) or other.is_plainly(true)
+
+  claim succeeds == (margin.is_margin() and has_room(@lowest_chance(), m, other.highest_chance()))
+  claim if succeeds {
+    every world: World {
+      (p, q) = (@chance(world), other.chance(world))
+      if is_plain or has_room(p, m, q) { result.chance(world) == p.divided_by(q) }
+    }
+  } by {
+    (p, q) = (@chance(world), other.chance(world))
+    rational.a_quotient_is_a_share(p, q, margin.numerator.value(), margin.denominator.value())
+    rational.plain_products(p)
+    rational.plain_quotients(p)
+    rational.plain_quotients(q)
+  }
+
   rest = other.minus(self, margin)
-  if other.plan.value is :certain(true) { return self }
+  if @plan.value is :certain(false) or other.plan.value is :certain(true) { return self }
 
   // This is p / (p + (q - p)). It lands even at p = q = 0, since a walk can always land tails, and
   // so a difference heads.

@@ -356,10 +356,44 @@ fn Share.counted(self) -> Share {
 // plainly 1.
 pub fn difference(first: Plan, second: Plan, margin: Fraction) -> Plan {
   proved require margin.is_margin()
+  spec is_plain = first.is_always(true) or second.is_always(false)
+
+  claim every world: World {
+    (p, q) = (first.chance(world), second.chance(world))
+    if is_plain or rational.has_room(q, margin.value(), p) { result.chance(world) == p.minus(q) }
+  } by {
+    rational.a_difference_is_a_sum(first.chance(world), second.chance(world), margin.value())
+  }
+
+  claim is_plain or every world: World { result.chance(world) != rational.zero() }
 
   one = fractions.one()
   shares = [Share { weight: one, plan: complement(first) }, Share { weight: one, plan: second }]
-  complement(sum(shares, margin))
+  prove rational.sum(counted_weights(shares)).is_chance() == is_plain by {
+    rational.sum_of_two(counted_weights(shares))
+    rational.plus_zero(rational.zero())
+    rational.plus_zero(rational.one())
+    rational.plus_of_ratios(1, 1, 1, 1)
+  }
+
+  prove every world: World {
+    rational.sum(weighted(shares, world))
+      == first.chance(world).complement().plus(second.chance(world))
+  } by {
+    rational.sum_of_two(weighted(shares, world))
+    rational.plain_products(first.chance(world).complement())
+    rational.plain_products(second.chance(world))
+  }
+
+  total = sum(shares, margin)
+  prove is_plain or every world: World { total.chance(world) != rational.one() }
+  prove every world: World {
+    (total.chance(world).complement() == rational.zero()) == (total.chance(world) == rational.one())
+  } by {
+    rational.complement_is_zero(total.chance(world))
+  }
+
+  complement(total)
 }
 
 // Returns the chance of a plan that's a constant.

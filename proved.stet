@@ -77,6 +77,34 @@ pub fn a_true_sum_is_accepted(parts: [(Fraction, Coin)], margin: Fraction) fails
   _ = coins.sum(parts, margin)
 }
 
+pub fn a_true_difference_or_quotient_is_accepted(a: Coin, b: Coin, margin: Fraction) fails Refusal {
+  proved require margin.is_margin()
+  claim every world: World {
+    if has_room(b.chance(world), margin.value(), a.chance(world)) { succeeds }
+  } by {
+    bounds_leave_more_room(b, margin, a, world)
+  }
+
+  _ = a.minus(b, margin)
+  _ = b.divided_by(a, margin)
+}
+
+proof fn bounds_leave_more_room(low: Coin, margin: Fraction, high: Coin, world: World) {
+  claim if has_room(low.chance(world), margin.value(), high.chance(world)) {
+    has_room(low.lowest_chance(), margin.value(), high.highest_chance())
+  }
+
+  a_chance_is_within_its_bounds(low, world)
+  a_chance_is_within_its_bounds(high, world)
+  rational.more_room(
+    low.lowest_chance(),
+    low.chance(world),
+    margin.value(),
+    high.chance(world),
+    high.highest_chance(),
+  )
+}
+
 proof fn a_sum_is_at_least_its_lowest(parts: [(Fraction, Coin)], world: World) {
   require every part in parts { not part.0.is_negative() }
   claim coins.lowest_sum(parts).is_at_most(coins.weighted_sum(parts, world))

@@ -654,3 +654,79 @@ pub proof fn more_room(
     order_chains(lower.plus(m), high, higher)
   }
 }
+
+pub proof fn sum_of_two(xs: [Rational]) {
+  require xs.size == 2
+  claim sum(xs) == xs[0].plus(xs[1])
+
+  sum_by_halves(xs[..1])
+}
+
+spec fn Written.minus(self, other: Written) -> Written {
+  proof minus_of_ratios(@top, @bottom, other.top, other.bottom)
+
+  Written {
+    value: @value.minus(other.value),
+    top: @top * other.bottom - other.top * @bottom,
+    bottom: @bottom * other.bottom,
+  }
+}
+
+proof fn minus_of_ratios(a: Int, b: Int, c: Int, d: Int) {
+  require b > 0, d > 0
+  claim ratio(a, b).minus(ratio(c, d)) == ratio(a * d - c * b, b * d)
+
+  (x, y) = (ratio(a, b), ratio(c, d))
+  same_ratio(
+    x.numerator * y.denominator - y.numerator * x.denominator,
+    x.denominator * y.denominator,
+    a * d - c * b,
+    b * d,
+  )
+}
+
+pub proof fn a_difference_is_a_sum(p: Rational, q: Rational, m: Rational) {
+  claim p.complement().plus(q).complement() == p.minus(q)
+  claim if has_room(q, m, p) { has_room(p.complement().plus(q), m, one()) }
+
+  (a, b, c) = (written(p), written(q), written(m))
+  same_value(a.complement().plus(b).complement(), a.minus(b))
+  (total, low) = (a.complement().plus(b).plus(c), b.plus(c))
+  same_order(total, over(1, 1))
+  same_order(low, a)
+  prove total.bottom - total.top == a.top * low.bottom - low.top * a.bottom
+}
+
+pub proof fn complement_is_zero(x: Rational) {
+  claim (x.complement() == zero()) == (x == one())
+
+  ends_of_ratio(x.denominator - x.numerator, x.denominator)
+  ends_of_ratio(x.numerator, x.denominator)
+  is_its_ratio(x)
+}
+
+// p / q is p / (p + (q - p)).
+pub proof fn a_quotient_is_a_share(p: Rational, q: Rational, n: Int, d: Int) {
+  require p.numerator >= 0, n > 0, d > 0
+  claim if has_room(p, ratio(n, d), q) {
+    q.numerator > 0 and q.minus(p) != zero() and share(p, q.minus(p)) == p.divided_by(q)
+  }
+
+  if has_room(p, ratio(n, d), q) {
+    (a, b) = (written(p), written(q))
+    (heads, total) = (a.top * b.bottom, b.top * a.bottom)
+    same_order(a.plus(over(n, d)), b)
+    prove heads * d < total * d
+    prove 0 <= heads < total
+    ends_of_ratio(total - heads, b.bottom * a.bottom)
+    share_of_written(a, b.minus(a), heads, total - heads, a.bottom * b.bottom)
+    same_value(over(heads, total), a.divided_by(b))
+  }
+}
+
+pub proof fn plain_quotients(x: Rational) {
+  claim x.divided_by(one()) == x and zero().divided_by(x) == zero()
+
+  same_value(written(x).divided_by(over(1, 1)), written(x))
+  if x.numerator > 0 { same_value(over(0, 1).divided_by(written(x)), over(0, 1)) }
+}
