@@ -43,6 +43,14 @@ pub proof fn a_run_ends_as_its_outcome(run: Run, world: World) {
   claim if run.status() is :landed(outcome) { run.chance(world) == certainty(outcome.is_heads) }
 }
 
+// That argument needs the chance to be bounded. A walk that used up more than its margin would keep
+// (cp)^h on average too, but that would grow past 1, and the odds would be wrong.
+pub proof fn a_runs_chance_stays_from_0_to_1(run: Run, world: World) {
+  claim run.chance(world).is_chance()
+
+  machine.a_machine_keeps_to_range(run.machine, world)
+}
+
 // No 0 or 1 is overlooked: a coin that hasn't been simplified to a certainty can land either way,
 // if its sources can. The formulas take 0/0 as 0, so this also rules out a ratio that's always 0/0.
 pub proof fn no_certainty_is_hidden(coin: Coin, world: World) {
