@@ -65,12 +65,59 @@ another, and each use of it is an independent toss.
 | `a.polynomial([c0, c1, …])` | c0 + c1 p + c2 p² + … | See below |
 
 A refusal is a failure of type `Refusal`, which says why. A polynomial has to be a constant chance,
-or strictly between 0 and 1 whenever p is. So 2p is refused, and so is 4p(1 - p), which no method can
-toss. The closer one comes to 0 or 1, the more tosses it takes: 3.99p(1 - p) needs up to 399. One whose
-degree would have to be raised past `max_degree`, which is 10,000 unless you pass another, is refused.
+or strictly between 0 and 1 whenever p is. So 2p is refused, though `multiple` below makes it on a
+promise. So is 4p(1 - p), which no method can toss. The closer one comes to 0 or 1, the more tosses it
+takes: 3.99p(1 - p) needs up to 399. One whose degree would have to be raised past `max_degree`, which
+is 10,000 unless you pass another, is refused.
 
 The time to judge a polynomial grows with the cube of its length, so thousands of terms take seconds.
 One that touches 0 or 1 on the way, or all but does, can take that long with just 200.
+
+## Promising a margin
+No method can make 2p, p + q, p - q or p / q for every p and q. These calls do, once you promise that
+your chances stay a margin m away from where that breaks down. The margin is an exact fraction.
+
+| Call | Chance of heads | You promise | Tosses of your coins, on average, at most |
+|-|-|-|-|
+| `a.multiple(c, m)` | cp | cp ≤ 1 - m | 10c/m |
+| `sum([(v, a), (w, b), …], m)` | vp + wq + … | That this is ≤ 1 - m | 10W/m, where W totals the weights |
+| `a.minus(b, m)` | p - q | p - q ≥ m | 20/m |
+| `a.divided_by(b, m)` | p / q | q - p ≥ m | 21/(mq) |
+
+```stet
+rain = coins.source("rain")  // You know that its chance is at most 2/5,
+cloud = coins.source("cloud")  // and that this one's is at least 9/10.
+
+twice = rain.multiple(fraction(2), margin: fraction(1, 5))  // 2 * 2/5 is 1 - 1/5.
+dry_cloud = cloud.minus(rain, margin: fraction(1, 2))  // 9/10 - 2/5 is 1/2.
+rain_if_cloud = rain.divided_by(cloud, margin: fraction(1, 2))
+```
+
+**A false promise gives wrong odds, and nothing will tell you.** No number of flips can detect one.
+If rain's chance is really 1/2, `twice` lands heads about 96 times in 100, where 2p is 1. The odds
+are then unspecified, and so is the speed. But the coin still lands if its parts do, and never
+crashes, and budgets, pauses and costs work as they always do.
+
+**To choose a margin,** take the worst chances that you can't rule out, and work out the room that
+they leave, as the example does. Use the largest margin that you're sure of.
+- Any true margin gives exactly the same odds, even one that only just holds. So if you're in doubt,
+  choose a smaller one. Don't take it from an estimate, which may be off in the wrong direction.
+- Half the margin costs about twice the tosses, even if your chances are nowhere near the edge.
+  `twice` takes about 50 flips, and would take about 950 with the margin 1/100.
+- Costs multiply when one promised coin is inside another, so prefer one sum to a sum of sums. Give a
+  budget to a coin with a tiny margin or a huge weight.
+
+These calls refuse a margin that isn't strictly between 0 and 1, a negative factor or weight, and a
+promise that's known to be false. To judge that, a coin that's directly a constant, or plainly 0 or
+1, has its own chance, and any other may have any. So 2 times the constant 3/4 is refused, but
+p - p isn't.
+
+Some coins that aren't refused don't rely on their promise, and are exact for any chances:
+- A sum never tosses a part that's plainly 0 or has the weight 0, and leaves it out of W. If W is
+  then at most 1, it tosses one coin at most, once. With no parts left, it's plainly 0. A multiple is
+  a sum of one part.
+- Where the 0 or 1 is plain, p - 0, 1 - p and p / 1 toss p's coin once and draw nothing else, and
+  0 / q is plainly 0.
 
 ## Running it
 | Call | What it does |
@@ -99,12 +146,15 @@ These hold for calls that return, and take the `big` library's claims as given. 
 the calls in coins.stet and run.stet, and those about several calls are in proved.stet.
 
 - **The odds are exact.** Each call in the first table makes a coin that describes the chance shown
-  there, however it's nested. A run starts with that chance, no draw shifts it on average, and it
-  ends as 1 for heads or 0 for tails. For `polynomial`, that's the chance that your own coefficients
-  give.
-- **Refusals.** Every call but `polynomial` refuses just what the table says. A ratio is only refused
-  as 0/0 if it's 0/0 whatever the sources' chances are. `polynomial` accepts none that's outside 0
-  to 1 for some p.
+  there, however it's nested. So does each call that takes a margin, if its promise is true or isn't
+  relied on. A run starts with that chance, no draw shifts it on average, it stays from 0 to 1, and
+  it ends as 1 for heads or 0 for tails. For `polynomial`, that's the chance that your own
+  coefficients give.
+- **Refusals.** Every call but `polynomial` refuses just what's said above. A ratio is only refused
+  as 0/0 if it's 0/0 whatever the sources' chances are, and a promise is only refused as false if no
+  chances of the sources make it true. `polynomial` accepts none that's outside 0 to 1 for some p.
+- **A false promise spoils none of the rules below,** which hold for every coin. A difference that
+  relies on its promise never has the chance 0, so the ratio inside a quotient isn't 0/0.
 - **The cost is what you supplied.** `toss`, `finish`, `resume` and `answer` charge each source, and
   the fair bits, for just the draws that you gave it. A draw that fails or is refused costs nothing.
   `add` totals costs source by source.
@@ -131,6 +181,8 @@ Where the proof of the odds stops:
   proved.
 - exp(-x) stands for its Taylor series, cut off after any number of terms from 2^64 up. A rate
   n + f, where n is whole, is proved to give exp(-p)ⁿ exp(-fp).
+- A coin whose promise is false is given the chance that its method leads to, with the method's
+  counter cut off anywhere from 2^64 up. With a true promise, the cut makes no difference at all.
 - The Bernstein sum is stated as the average of bk, where k counts the heads in n tosses.
 - It can't know whether your draws are fresh and independent, or your fair bits fair.
 
@@ -142,10 +194,16 @@ that are found for a polynomial are from 0 to 1.
 - **That runs land,** and that the proofs' formulas are the usual ones. With no sampling, the tests
   pin examples of each call to 24 decimal places, and generated coins of up to three steps to a
   millionth, however slow their ratios are.
+- **That a coin with a promise lands and doesn't crash,** whether the promise is true or false. The
+  tests pin examples to a millionth and generated ones to a ten-thousandth, and sample those that
+  are inside an exponential or another promise.
+- **The limits on its tosses,** which the tests work out with no sampling. Likewise, that one which
+  doesn't rely on its promise draws no more than is said above.
 - **That `polynomial` accepts every suitable polynomial,** and raises its degree no further than it
   has to, or than `max_degree` allows.
 - Which reason a refusal gives.
 - That a toss stops early where its call says so, as a product does at its first tails.
 - That `total_flips` adds up the sources' flips.
-- How the memory for a mixture, and the work of judging a polynomial, grow with their size.
+- How the memory for a mixture or a sum, and the work of judging a polynomial, grow with their size,
+  and that a tiny margin or a huge weight is quick to describe.
 - That fractions are in lowest terms, so that `==` compares their values.

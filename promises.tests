@@ -158,6 +158,14 @@ test "a sum with no parts left is plainly 0" {
   expect zero.against(zero) fails :zero_over_zero
 }
 
+test "the examples in README.md have the odds and the costs that it says" {
+  set_time_limit(120s)
+  expect (measure(twice(p()), _ => 0.5, width: 1e-6).low - 0.96).abs() < 0.005
+  expect (measure(twice(p()), _ => 0.3, width: 1e-6).flips - 50.0).abs() < 2.0
+  expect (measure(twice(p(), fraction(1, 100)), _ => 0.3, width: 1e-4).flips - 950.0).abs() < 20.0
+  _ = p().minus(p(), margin: fraction(1, 2))
+}
+
 test "a multiple lands though its promise is false" {
   set_time_limit(120s)
   expect_landing(twice(p()), At { p: each(0.5, 0.9, 1.0) })
