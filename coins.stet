@@ -435,7 +435,6 @@ pub fn Coin.divided_by(self, other: Coin, margin: Fraction) -> Coin fails Refusa
     (p, q) = (@chance(world), other.chance(world))
     rational.a_quotient_is_a_share(p, q, margin.numerator.value(), margin.denominator.value())
     rational.plain_products(p)
-    rational.plain_quotients(p)
     rational.plain_quotients(q)
   }
 

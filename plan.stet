@@ -380,13 +380,11 @@ pub fn difference(first: Plan, second: Plan, margin: Fraction) -> Plan {
     rational.sum(weighted(shares, world))
       == first.chance(world).complement().plus(second.chance(world))
   } by {
-    rational.sum_of_two(weighted(shares, world))
     rational.plain_products(first.chance(world).complement())
     rational.plain_products(second.chance(world))
   }
 
   total = sum(shares, margin)
-  prove is_plain or every world: World { total.chance(world) != rational.one() }
   prove every world: World {
     (total.chance(world).complement() == rational.zero()) == (total.chance(world) == rational.one())
   } by {

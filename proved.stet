@@ -62,11 +62,6 @@ pub proof fn no_certainty_is_hidden(coin: Coin, world: World) {
 
 // A promise that's true of some chances of the sources is never refused as false.
 
-proof fn a_chance_is_within_its_bounds(coin: Coin, world: World) {
-  claim coin.lowest_chance().is_at_most(coin.chance(world))
-  claim coin.chance(world).is_at_most(coin.highest_chance())
-}
-
 pub fn a_true_sum_is_accepted(parts: [(Fraction, Coin)], margin: Fraction) fails Refusal {
   proved require margin.is_margin() and every part in parts { not part.0.is_negative() }
   claim every world: World {
@@ -102,8 +97,6 @@ proof fn bounds_leave_more_room(low: Coin, margin: Fraction, high: Coin, world: 
     has_room(low.lowest_chance(), margin.value(), high.highest_chance())
   }
 
-  a_chance_is_within_its_bounds(low, world)
-  a_chance_is_within_its_bounds(high, world)
   rational.more_room(
     low.lowest_chance(),
     low.chance(world),
@@ -120,7 +113,6 @@ proof fn a_sum_is_at_least_its_lowest(parts: [(Fraction, Coin)], world: World) {
   lowest = parts.map(part => part.0.value().times(part.1.lowest_chance()))
   actual = parts.map(part => part.0.value().times(part.1.chance(world)))
   prove every i in 0..parts.size { lowest[i].is_at_most(actual[i]) } by {
-    a_chance_is_within_its_bounds(parts[i].1, world)
     rational.times_keeps_order(
       parts[i].0.numerator.value(),
       parts[i].0.denominator.value(),

@@ -53,9 +53,7 @@ pub fn walk(part: Plan, factor: Fraction, margin: Fraction) -> Plan {
     a_new_walk(result, part, factor, margin, world)
   }
 
-  claim every world: World { result.chance(world) != rational.one() } by {
-    a_new_walk(result, part, factor, margin, world)
-  }
+  claim every world: World { result.chance(world) != rational.one() }
 
   if certain_side(part) == false { return part }
   split = margin.denominator.mul_int(4).magnitude.div_rem(margin.numerator.magnitude)

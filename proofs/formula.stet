@@ -69,7 +69,6 @@ proof fn a_toll_is_uncertain(limit: Int) {
   claim toll(limit).is_uncertain()
 
   each_try = ratio(limit, limit + 2)
-  rational.ends_of_ratio(limit, limit + 2)
   sign_of_power(each_try, limit - 1)
   rational.product_is_uncertain(each_try, each_try.power(limit - 1))
 }
@@ -120,11 +119,9 @@ pub proof fn a_walk_is_uncertain(x: Rational, height: Int, limit: Int, world: Wo
   (top, onward) = (climb(x, height, limit), world.past_toll(x, limit))
   ends_of_climb(x, height, limit)
   a_toll_is_uncertain(limit)
-  rational.plain_products(toll(limit))
   if onward != zero() { rational.product_is_uncertain(toll(limit), onward) }
   rational.plain_mixes(toll(limit).times(onward), one())
   rational.ends_of_chance(top)
-  rational.ends_of_chance(world.walk(x, height, limit))
   if top != one() {
     rational.ends_of_mix(top, toll(limit).times(onward), one(), true)
     rational.ends_of_mix(top, toll(limit).times(onward), one(), false)
@@ -142,9 +139,10 @@ pub proof fn a_walk_with_room_is_exact(x: Rational, height: Int, limit: Int, wor
   higher = raised(x, limit)
   rational.a_toll_leaves_room(x, limit)
   if limit <= world.terms { a_walk_with_room_is_exact(higher, limit, 2 * limit, world) }
-  prove world.past_toll(x, limit) == higher.power(limit)
   rational.power_of_product(ratio(limit, limit + 2), higher, limit)
-  prove toll(limit).times(higher.power(limit)) == x.power(limit)
+
+  // The toll takes back just what the raised odds add.
+  prove toll(limit).times(world.past_toll(x, limit)) == x.power(limit)
   powers_telescope(x, height)
   powers_telescope(x, limit)
   powers_add_up(x, 0, limit)

@@ -77,17 +77,8 @@ proof fn through_keeps_to_range(frames: [Frame], x: Rational, world: World) {
   claim through(frames, x, world).is_chance()
 
   if frames.last() is some(top) {
-    a_frame_keeps_to_range(top, true, world)
-    a_frame_keeps_to_range(top, false, world)
     through_keeps_to_range(frames[..frames.size - 1], top.mixed(x, world), world)
   }
-}
-
-proof fn a_frame_keeps_to_range(frame: Frame, is_heads: Bool, world: World) {
-  claim frame.chance(is_heads, world).is_chance()
-
-  rational.ratio_is_chance(0, 1)
-  rational.ratio_is_chance(1, 1)
 }
 
 pub proof fn a_machine_keeps_to_range(machine: Machine, world: World) {
@@ -95,10 +86,6 @@ pub proof fn a_machine_keeps_to_range(machine: Machine, world: World) {
 
   if machine.position is :flipping(name) {
     through_keeps_to_range(machine.frames, world.chance_of(name), world)
-  }
-
-  if machine.position is :comparing(chance) {
-    through_keeps_to_range(machine.frames, chance.value(), world)
   }
 }
 

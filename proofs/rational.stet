@@ -460,10 +460,6 @@ proof fn quotient_of_ratios(a: Int, b: Int, c: Int, d: Int) {
 pub proof fn order_of_ratios(a: Int, b: Int, c: Int, d: Int) {
   require b > 0, d > 0
   claim ratio(a, b).is_at_most(ratio(c, d)) == (a * d <= c * b)
-
-  (x, y) = (ratio(a, b), ratio(c, d))
-  prove (y.numerator * x.denominator - x.numerator * y.denominator) * (b * d)
-    == (c * b - a * d) * (x.denominator * y.denominator)
 }
 
 proof fn same_order(x: Written, y: Written) {
@@ -483,8 +479,7 @@ pub proof fn signs(x: Rational, y: Rational) {
   claim (x.times(y).numerator > 0) == (x.numerator > 0 and y.numerator > 0)
   claim (x.plus(y).numerator > 0) == (x.numerator > 0 or y.numerator > 0)
 
-  (product, total) = (written(x).times(written(y)), written(x).plus(written(y)))
-  sign_of_ratio(product.top, product.bottom)
+  total = written(x).plus(written(y))
   sign_of_ratio(total.top, total.bottom)
 }
 
@@ -506,7 +501,6 @@ pub proof fn ends_of_quotient(x: Rational, y: Rational) {
   claim (x.divided_by(y) == one()) == y.is_at_most(x)
 
   quotient = written(x).divided_by(written(y))
-  ratio_is_chance(quotient.top, quotient.bottom)
   ends_of_ratio(quotient.top, quotient.bottom)
 }
 
@@ -514,9 +508,7 @@ pub proof fn power_of_product(x: Rational, y: Rational, n: Int) {
   decreases n
   claim x.power(n).times(y.power(n)) == x.times(y).power(n)
 
-  if n <= 0 {
-    plain_products(one())
-  } else {
+  if n > 0 {
     power_of_product(x, y, n - 1)
     (a, b, c, d) = (written(x), written(y), written(x.power(n - 1)), written(y.power(n - 1)))
     same_value(a.times(c).times(b.times(d)), a.times(b).times(c.times(d)))
@@ -580,7 +572,6 @@ pub proof fn a_toll_leaves_room(x: Rational, n: Int) {
   y = over(n + 2, n).times(written(x))
   same_value(over(n, n + 2).times(y), written(x))
   mul_monotonic(x.numerator * n, (n - 4) * x.denominator, n + 2)
-  prove y.top * n <= (n - 2) * y.bottom
   sign_of_ratio(y.top, y.bottom)
   same_order(y, over(n - 2, n))
   same_order(written(higher), over(n - 2, n))
@@ -592,17 +583,11 @@ pub proof fn a_limit_fits_the_room(x: Rational, n: Int, d: Int, limit: Int) {
 
   same_order(written(x).plus(over(n, d)), over(1, 1))
   mul_monotonic(x.numerator * d + n * x.denominator, x.denominator * d, limit)
-  mul_monotonic(4 * d, limit * n, x.denominator)
-  prove x.numerator * limit * d <= (limit - 4) * x.denominator * d
 }
 
 pub proof fn order_chains(x: Rational, y: Rational, z: Rational) {
   require x.is_at_most(y), y.is_at_most(z)
   claim x.is_at_most(z)
-
-  mul_monotonic(x.numerator * y.denominator, y.numerator * x.denominator, z.denominator)
-  mul_monotonic(y.numerator * z.denominator, z.numerator * y.denominator, x.denominator)
-  prove x.numerator * z.denominator * y.denominator <= z.numerator * x.denominator * y.denominator
 }
 
 proof fn plus_keeps_order(x: Rational, y: Rational, z: Rational) {
@@ -610,7 +595,6 @@ proof fn plus_keeps_order(x: Rational, y: Rational, z: Rational) {
   claim x.plus(z).is_at_most(y.plus(z)) and z.plus(x).is_at_most(z.plus(y))
 
   (a, b, c) = (written(x), written(y), written(z))
-  mul_monotonic(a.top * b.bottom, b.top * a.bottom, c.bottom * c.bottom)
   same_order(a.plus(c), b.plus(c))
   same_order(c.plus(a), c.plus(b))
 }
@@ -648,11 +632,7 @@ pub proof fn more_room(
   require lower.is_at_most(low), high.is_at_most(higher)
   claim if has_room(low, m, high) { has_room(lower, m, higher) }
 
-  if has_room(low, m, high) {
-    plus_keeps_order(lower, low, m)
-    order_chains(lower.plus(m), low.plus(m), high)
-    order_chains(lower.plus(m), high, higher)
-  }
+  if has_room(low, m, high) { plus_keeps_order(lower, low, m) }
 }
 
 pub proof fn sum_of_two(xs: [Rational]) {
@@ -697,13 +677,7 @@ pub proof fn a_difference_is_a_sum(p: Rational, q: Rational, m: Rational) {
   prove total.bottom - total.top == a.top * low.bottom - low.top * a.bottom
 }
 
-pub proof fn complement_is_zero(x: Rational) {
-  claim (x.complement() == zero()) == (x == one())
-
-  ends_of_ratio(x.denominator - x.numerator, x.denominator)
-  ends_of_ratio(x.numerator, x.denominator)
-  is_its_ratio(x)
-}
+pub proof fn complement_is_zero(x: Rational) { claim (x.complement() == zero()) == (x == one()) }
 
 // p / q is p / (p + (q - p)).
 pub proof fn a_quotient_is_a_share(p: Rational, q: Rational, n: Int, d: Int) {
@@ -717,16 +691,12 @@ pub proof fn a_quotient_is_a_share(p: Rational, q: Rational, n: Int, d: Int) {
     (heads, total) = (a.top * b.bottom, b.top * a.bottom)
     same_order(a.plus(over(n, d)), b)
     prove heads * d < total * d
-    prove 0 <= heads < total
-    ends_of_ratio(total - heads, b.bottom * a.bottom)
     share_of_written(a, b.minus(a), heads, total - heads, a.bottom * b.bottom)
-    same_value(over(heads, total), a.divided_by(b))
   }
 }
 
 pub proof fn plain_quotients(x: Rational) {
   claim x.divided_by(one()) == x and zero().divided_by(x) == zero()
 
-  same_value(written(x).divided_by(over(1, 1)), written(x))
   if x.numerator > 0 { same_value(over(0, 1).divided_by(written(x)), over(0, 1)) }
 }

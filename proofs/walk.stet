@@ -1,3 +1,5 @@
+// Why a walk keeps its chance, and what that chance is at the start.
+
 part of plan
 
 pub proof fn a_step_keeps_the_chance(walk: Walk, world: World) {
