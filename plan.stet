@@ -497,6 +497,21 @@ pub fn count(part: Plan, chances: [Chance]) -> Plan {
     return rows[0].plan
   }
 
+  count_of_rows(part, rows)
+}
+
+// This is apart from `count` because the two together take a long search to prove.
+fn count_of_rows(part: Plan, take rows: List<Row>) -> Plan {
+  proved require not part.is_certain() and rows.size >= 2 and has_true_repeats(rows)
+  proved require every side: Bool {
+    any row in rows { not row.plan.is_always(side) }
+  }
+
+  claim every world: World {
+    result.chance(world)
+      == formula.bernstein((old rows).map(row => row.plan.chance(world)), part.chance(world))
+  }
+
   Frozen.of(Step.count(Count { part, rows: Frozen.of(rows) }))
 }
 
