@@ -154,7 +154,8 @@ the calls in coins.stet and run.stet, and those about several calls are in prove
   as 0/0 if it's 0/0 whatever the sources' chances are, and a promise is only refused as false if no
   chances of the sources make it true. `polynomial` accepts none that's outside 0 to 1 for some p.
 - **A false promise spoils none of the rules below,** which hold for every coin. A difference that
-  relies on its promise never has the chance 0, so the ratio inside a quotient isn't 0/0.
+  relies on its promise never has the chance 0. That's why a quotient lands even at p = q = 0, though
+  its landing is only tested.
 - **The cost is what you supplied.** `toss`, `finish`, `resume` and `answer` charge each source, and
   the fair bits, for just the draws that you gave it. A draw that fails or is refused costs nothing.
   `add` totals costs source by source.
