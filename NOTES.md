@@ -16,6 +16,10 @@ None.
 7. A false promise spoils only the odds and the speed. The coin still lands if its parts do, it never
    crashes, and rules 2 to 5 still hold.
 8. If my promise is true, its margin changes only the cost, which keeps to the limit in README.md.
+9. In a batch of tosses, heads, tails and the tosses still to go always add up to the number that I
+   asked for.
+10. If my budget is enough, a batch gives the same counts and cost as that many single tosses on the
+    same draws. Rules 3 to 5 hold for a batch as they do for a run.
 
 ## Other rules that a user would notice
 - Sources with the same name are the same source, and share one line of the cost.
@@ -46,4 +50,7 @@ None.
 - If a promise has several faults, the refusal names its margin first, and then a negative weight.
 - Describing a coin with a promise is quick, however small the margin or large the weights.
 - A budget limits the flips of all sources together, and fair bits apart from them.
-- A run is resumed within one process. It's a value in memory, with no format of its own.
+- If a batch's budget runs out or its draw fails partway through a toss, that toss is kept, and goes
+  on from there. Until it lands it counts as still to go, but its draws are already in the cost.
+- A negative number of tosses is refused even for a coin that's plainly 0 or 1.
+- A run or a batch is resumed within one process. It's a value in memory, with no format of its own.
