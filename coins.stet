@@ -6,6 +6,7 @@
 pub module
 
 import big { Integer, Nat }
+import ./batch as batches
 import ./chance { Chance }
 import ./formula
 import ./fraction as fractions { values_of }
@@ -24,6 +25,7 @@ pub type Outcome = runs.Outcome
 pub type Cost = runs.Cost
 pub type Budget = runs.Budget
 pub type NotRequested = runs.NotRequested
+pub type Batch = batches.Batch
 
 // These are for claims alone.
 pub type World = formula.World
@@ -55,7 +57,7 @@ pub spec fn Coin.has_odds(self, x: Rational, y: Rational, world: World) -> Bool 
 pub spec fn Coin.lowest_chance(self) -> Rational { @plan.bound(false) }
 pub spec fn Coin.highest_chance(self) -> Rational { @plan.bound(true) }
 
-// Why a description isn't a coin.
+// Why a description isn't a coin, or a batch of its tosses.
 pub type Refusal =
   | not_a_chance(Fraction)
   | negative_exponent(Int)
@@ -68,6 +70,7 @@ pub type Refusal =
   | touches_certainty
   | not_a_margin(Fraction)
   | false_promise
+  | negative_tosses(Int)
 
 pub Refusal is Shown {
   fn text(self) -> Text {
@@ -85,6 +88,7 @@ pub Refusal is Shown {
         "this polynomial reaches 0 or 1 while its coin is uncertain, so no method can toss it"
       :not_a_margin(value) => "{value} isn't a margin, since it isn't strictly between 0 and 1"
       :false_promise => "this coin's constants rule out the margin that's promised"
+      :negative_tosses(tosses) => "a number of tosses can't be negative, and {tosses} is"
     }
   }
 }
@@ -465,6 +469,13 @@ pub fn Coin.toss<E>(self, draw: fn(Request) -> Bool fails E) -> Outcome fails E 
 
   var run = @start()
   run.finish(draw)
+}
+
+// Begins this many tosses of this coin, which the batch's `resume` then makes on a budget. If the
+// coin is plainly 0 or 1, they've all landed already.
+pub fn Coin.start_batch(self, tosses: Int) -> Batch fails Refusal {
+  if tosses < 0 { fail :negative_tosses(tosses) }
+  batches.start(@plan, tosses)
 }
 
 fn race(pick: Plan, if_heads: Plan, if_tails: Plan) -> Coin fails Refusal {

@@ -1,0 +1,49 @@
+// Many tosses of one coin, one after another, of which only the counts and the cost are kept.
+
+import ./machine { Machine, Request }
+import ./plan { Plan }
+import ./run as runs { Budget, Cost, Run }
+
+pub type Batch {
+  pub readonly heads: Int = 0,
+  pub readonly tails: Int = 0,
+
+  // The tosses that haven't landed, including one that's under way.
+  pub readonly to_go: Int = 0,
+  plan: Plan,
+
+  // The next toss to land. It's kept through a pause, since starting it again would favor whichever
+  // side is quicker to reach.
+  run: Run,
+  landed_cost: Cost = Cost {},
+}
+
+internal fn start(plan: Plan, tosses: Int) -> Batch {
+  run = runs.start(Machine.new(plan))
+  match plan.value {
+    :certain(true) => Batch { plan, run, heads: tosses }
+    :certain(false) => Batch { plan, run, tails: tosses }
+    else => Batch { plan, run, to_go: tosses }
+  }
+}
+
+// Returns all the draws so far, including those of a toss that hasn't landed yet.
+pub fn Batch.cost(self) -> Cost {
+  var total = @landed_cost
+  total.add(@run.cost)
+  total
+}
+
+// Calls `draw` for each request, and pays for it from the budget, until every toss has landed or
+// one needs a draw that the budget doesn't cover.
+//
+// If `draw` fails, that draw isn't paid for, and the batch still needs it. Nothing earlier is lost.
+pub fn Batch.resume<E>(edit self, edit budget: Budget, draw: fn(Request) -> Bool fails E) fails E {
+  while @to_go > 0 {
+    :landed(outcome) = @run.resume(edit budget, draw) else return
+    if outcome.is_heads { @heads += 1 } else { @tails += 1 }
+    @to_go -= 1
+    @landed_cost.add(outcome.cost)
+    @run = runs.start(Machine.new(@plan))
+  }
+}
