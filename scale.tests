@@ -1,8 +1,10 @@
 // Describes large coins, to see that the memory and time that takes keep in step with their size.
+// A long batch takes no more memory than a short one.
 
 import random
 import sim
-import ./coins { Coin, Fraction, fraction }
+import tasks
+import ./coins { Budget, Coin, Fraction, fraction }
 
 fn p() -> Coin { coins.source("p") }
 
@@ -83,4 +85,16 @@ test "the work of judging a polynomial grows more slowly than its length to the 
   }
 
   expect costs[1] < 4.pow(4) * costs[0]
+}
+
+test "a long batch fits in less memory than a byte for each toss" {
+  tosses = 200_000
+  heads = tasks.isolated(limits: tasks.Limits { memory: tosses / 2 }, () => {
+    var batch = p().times(p()).start_batch(tosses)
+    var budget = Budget { flips: 2 * tosses, fair_bits: 0 }
+    batch.resume(edit budget, _ => true)
+    batch.heads
+  })
+
+  expect heads == tosses
 }
