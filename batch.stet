@@ -10,15 +10,18 @@ pub type Batch {
 
   // The tosses that haven't landed, including one that's under way.
   pub readonly to_go: Int = 0,
-  plan: Plan,
+  internal plan: Plan,
 
   // The next toss to land. It's kept through a pause, since starting it again would favor whichever
   // side is quicker to reach.
-  run: Run,
-  landed_cost: Cost = Cost {},
+  internal run: Run,
+  internal landed_cost: Cost = Cost {},
 }
+  claim @heads >= 0 and @tails >= 0 and @to_go >= 0
 
 internal fn start(plan: Plan, tosses: Int) -> Batch {
+  proved require tosses >= 0
+
   run = runs.start(Machine.new(plan))
   match plan.value {
     :certain(true) => Batch { plan, run, heads: tosses }
@@ -29,6 +32,8 @@ internal fn start(plan: Plan, tosses: Int) -> Batch {
 
 // Returns all the draws so far, including those of a toss that hasn't landed yet.
 pub fn Batch.cost(self) -> Cost {
+  claim every kind: Request { result.of(kind) == @drawn(kind) }
+
   var total = @landed_cost
   total.add(@run.cost)
   total
@@ -39,6 +44,14 @@ pub fn Batch.cost(self) -> Cost {
 //
 // If `draw` fails, that draw isn't paid for, and the batch still needs it. Nothing earlier is lost.
 pub fn Batch.resume<E>(edit self, edit budget: Budget, draw: fn(Request) -> Bool fails E) fails E {
+  // No toss is lost or added, even if a draw fails.
+  claim @heads + @tails + @to_go == old @heads + old @tails + old @to_go
+
+  // It only leaves tosses to go for want of budget.
+  claim if succeeds and @to_go > 0 {
+    @run.status() is :needs(request) and not budget.covers(request)
+  }
+
   while @to_go > 0 {
     :landed(outcome) = @run.resume(edit budget, draw) else return
     if outcome.is_heads { @heads += 1 } else { @tails += 1 }
@@ -46,4 +59,9 @@ pub fn Batch.resume<E>(edit self, edit budget: Budget, draw: fn(Request) -> Bool
     @landed_cost.add(outcome.cost)
     @run = runs.start(Machine.new(@plan))
   }
+}
+
+// How many draws of this kind were supplied.
+internal spec fn Batch.drawn(self, kind: Request) -> Int {
+  @landed_cost.of(kind) + @run.cost.of(kind)
 }

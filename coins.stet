@@ -474,6 +474,18 @@ pub fn Coin.toss<E>(self, draw: fn(Request) -> Bool fails E) -> Outcome fails E 
 // Begins this many tosses of this coin, which the batch's `resume` then makes on a budget. If the
 // coin is plainly 0 or 1, they've all landed already.
 pub fn Coin.start_batch(self, tosses: Int) -> Batch fails Refusal {
+  claim terminates
+  claim fails == (tosses < 0)
+  claim if succeeds {
+    result.heads == (if @is_plainly(true) { tosses } else { 0 })
+      and result.tails == (if @is_plainly(false) { tosses } else { 0 })
+      and result.heads + result.tails + result.to_go == tosses
+  }
+
+  claim if succeeds {
+    every kind: Request { result.cost().of(kind) == 0 }
+  }
+
   if tosses < 0 { fail :negative_tosses(tosses) }
   batches.start(@plan, tosses)
 }

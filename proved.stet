@@ -1,7 +1,9 @@
 // Rules about several calls together. This file is only here for its proofs, and the package's
 // users can't import it.
 
-import ./coins { Budget, Coin, Fraction, NotRequested, Outcome, Refusal, Request, Run, World }
+import ./coins {
+  Batch, Budget, Coin, Cost, Fraction, NotRequested, Outcome, Refusal, Request, Run, World,
+}
 import ./machine
 import ./plan as plans
 import ./rational { Rational, certainty, has_room, mix, ratio }
@@ -239,4 +241,52 @@ pub fn pauses_change_nothing(edit run: Run, edit twin: Run, budgets: [Budget])
   }
 
   _ = run.finish(request => supply_both(request, edit twin))
+}
+
+// A batch keeps a run's rules for its cost and its budget. Here the caller keeps accounts of its
+// own as it supplies each draw, and they always agree with the batch's.
+
+pub fn a_batch_charges_each_source(
+  edit batch: Batch,
+  edit budget: Budget,
+  kind: Request,
+  edit counted: Int,
+) fails NoDraw {
+  proved require batch.drawn(kind) == counted
+  claim batch.drawn(kind) == counted
+
+  batch.resume(edit budget, request => {
+    invariant batch.drawn(kind) == counted
+
+    draw = supply(request)
+    if request == kind { counted += 1 }
+    draw
+  })
+}
+
+pub data Overdrawn {}
+
+pub fn a_batch_keeps_to_its_budget(edit batch: Batch, edit budget: Budget, edit left: Budget)
+    fails NoDraw | Overdrawn {
+  proved require budget == left
+  claim budget == left
+  claim never fails Overdrawn
+
+  batch.resume(edit budget, request => {
+    invariant budget == left
+
+    if not left.covers(request) { fail Overdrawn {} }
+    draw = supply(request)
+    if request is :fair_bit { left.fair_bits -= 1 } else { left.flips -= 1 }
+    draw
+  })
+}
+
+pub fn a_budget_always_stops_a_batch(edit batch: Batch, edit budget: Budget) fails NoDraw {
+  claim terminates
+
+  // Running out is no failure, and a failed draw is never hidden.
+  claim fails == (Supplier.draw returned none)
+
+  batch.resume(edit budget, request => supply(request))
 }
