@@ -290,3 +290,61 @@ pub fn a_budget_always_stops_a_batch(edit batch: Batch, edit budget: Budget) fai
 
   batch.resume(edit budget, request => supply(request))
 }
+
+// The loop that a caller would write in place of a batch. It counts each single toss as it lands,
+// and refuses any draw that its run doesn't need, or that comes after the last toss.
+pub data ByHand { run: Run, heads: Int = 0, tails: Int = 0 }
+
+fn ByHand.supply(edit self, coin: Coin, tosses: Int, request: Request) -> Bool
+    fails NoDraw | NotRequested {
+  if @heads + @tails >= tosses { fail NotRequested { request } }
+  draw = supply_both(request, edit @run)
+  if @run.status() is :landed(outcome) {
+    if outcome.is_heads { @heads += 1 } else { @tails += 1 }
+    @run = coin.start()
+  }
+
+  draw
+}
+
+// A batch counts a toss a moment later than that loop does.
+spec fn ByHand.is_in_step(self, batch: Batch, fresh: Run) -> Bool {
+  match batch.run.machine.position {
+    :landed(true) => identical(@run, fresh) and @heads == batch.heads + 1 and @tails == batch.tails
+    :landed(false) => identical(@run, fresh) and @heads == batch.heads and @tails == batch.tails + 1
+    else => identical(@run, batch.run) and @heads == batch.heads and @tails == batch.tails
+  }
+}
+
+// Through any pauses and failures, a batch takes the same draws as single tosses, and has the same
+// counts. A coin that's plainly 0 or 1 takes none, and `start_batch` claims its counts.
+pub fn a_batch_is_single_tosses(coin: Coin, tosses: Int, budgets: [Budget]) -> (Batch, ByHand)
+    fails Refusal | NotRequested {
+  proved require tosses >= 0 and not coin.is_plainly(true) and not coin.is_plainly(false)
+  claim succeeds
+    and result.0.heads == result.1.heads
+    and result.0.tails == result.1.tails
+    and identical(result.0.run, result.1.run)
+
+  var batch = coin.start_batch(tosses), by_hand = ByHand { run: coin.start() }
+  spec fresh = by_hand.run
+  for grant in budgets {
+    invariant identical(batch.plan, coin.plan) and batch.heads + batch.tails + batch.to_go == tosses
+    invariant by_hand.is_in_step(batch, fresh)
+    invariant batch.run.status() is :needs(_)
+
+    var budget = grant
+    batch.resume(edit budget, request => {
+      invariant identical(batch.plan, coin.plan)
+        and batch.heads + batch.tails + batch.to_go == tosses
+      invariant by_hand.is_in_step(batch, fresh)
+      invariant batch.to_go > 0 or batch.run.status() is :needs(_)
+
+      by_hand.supply(coin, tosses, request)
+    }) catch NoDraw {
+      continue
+    }
+  }
+
+  (batch, by_hand)
+}
