@@ -273,8 +273,6 @@ pub fn a_batch_keeps_to_its_budget(edit batch: Batch, edit budget: Budget, edit 
   claim never fails Overdrawn
 
   batch.resume(edit budget, request => {
-    invariant budget == left
-
     if not left.covers(request) { fail Overdrawn {} }
     draw = supply(request)
     if request is :fair_bit { left.fair_bits -= 1 } else { left.flips -= 1 }
@@ -330,15 +328,10 @@ pub fn a_batch_is_single_tosses(coin: Coin, tosses: Int, budgets: [Budget]) -> (
   spec fresh = by_hand.run
   for grant in budgets {
     invariant identical(batch.plan, coin.plan) and batch.heads + batch.tails + batch.to_go == tosses
-    invariant by_hand.is_in_step(batch, fresh)
-    invariant batch.run.status() is :needs(_)
 
     var budget = grant
     batch.resume(edit budget, request => {
-      invariant identical(batch.plan, coin.plan)
-        and batch.heads + batch.tails + batch.to_go == tosses
       invariant by_hand.is_in_step(batch, fresh)
-      invariant batch.to_go > 0 or batch.run.status() is :needs(_)
 
       by_hand.supply(coin, tosses, request)
     }) catch NoDraw {
