@@ -140,10 +140,39 @@ If `draw` fails, the failure passes to you, and a `Run` still needs that same dr
 - **Give one to a huge power of a chance near 1,** or a huge rate on a chance near 0. Each tosses its
   coin about as many times as the power or the rate, even if that coin is a constant.
 
+## Many tosses on one budget
+A `Batch` makes a given number of tosses, one after another. It keeps only their counts and cost, so
+its memory doesn't grow with their number. With `coin`, `rng` and `draw` from the first example:
+
+```stet
+var batch = coin.start_batch(10_000)
+while batch.to_go > 0 {
+  var budget = Budget { flips: 4000, fair_bits: 8000 }
+  batch.resume(edit budget, request => draw(edit rng, request))
+  Console.print("{batch.heads} heads, {batch.tails} tails, {batch.to_go} to go")
+}
+
+cost = batch.cost()
+Console.print("that took {cost.flips_of("rain")} flips and {cost.fair_bits} fair bits")
+```
+
+| Call | What it does |
+|-|-|
+| `coin.start_batch(n)` | Begins n tosses, and returns their `Batch`. A negative n is refused. If the coin is plainly 0 or 1, they all land at once, at no cost. |
+| `batch.resume(edit budget, draw)` | Goes on until every toss has landed or the budget can't pay for the next draw. What's left of the budget stays with you. |
+| `batch.heads`, `batch.tails`, `batch.to_go` | The counts so far, which add up to n. A toss that's under way is still to go. |
+| `batch.cost()` | All the draws so far, including those of a toss that's under way. |
+
+If `draw` fails, the failure passes to you. The batch loses nothing, and still needs that same draw.
+
+**Resume a paused batch, and don't start another for the rest.** It may hold a toss that's under way,
+and dropping that favors the quicker side. The counts of an unfinished batch can lean that way too, so
+estimate a chance from one that has none to go.
+
 ## What's proved and what's tested
 ### Proved
 These hold for calls that return, and take the `big` library's claims as given. The claims are on
-the calls in coins.stet and run.stet, and those about several calls are in proved.stet.
+the calls in coins.stet, run.stet and batch.stet, and those about several calls are in proved.stet.
 
 - **The odds are exact.** Each call in the first table makes a coin that describes the chance shown
   there, however it's nested. So does each call that takes a margin, if its promise is true or isn't
@@ -168,6 +197,15 @@ the calls in coins.stet and run.stet, and those about several calls are in prove
 - **A budget always stops a run.** `start` ends, and so does `resume` if your `draw` does. Any coin or
   part that hasn't been simplified to a certainty draws at least once, and a coin that has costs
   nothing.
+- **A batch adds up.** Its heads, tails and tosses to go are never negative, and total the number that
+  you asked for, even after a failed draw. For a coin that's plainly 0 or 1, they've all landed on
+  that side from the start, at no cost.
+- **A batch matches single tosses.** For any other coin, through any pauses or failed draws, it asks
+  for the draws that single tosses would, and none after the last toss, and has the same counts.
+- **A batch keeps to its cost and budget.** Its cost is just the draws that you gave it, source by
+  source, and it takes just those from the budget. Its `resume` never asks for a draw that the budget
+  doesn't cover, ends if your `draw` does, and fails just when that does. Otherwise it only leaves
+  tosses to go if it can't pay for the next draw.
 - **No certainty is overlooked.** A coin that hasn't been simplified to a certainty can land either
   way, if its sources can. So a ratio that's always 0/0 is refused, however it's nested.
 - At least half of all fair bits settle the known chance that they're drawn for, and none is asked
@@ -207,4 +245,5 @@ that are found for a polynomial are from 0 to 1.
 - That `total_flips` adds up the sources' flips.
 - How the memory for a mixture or a sum, and the work of judging a polynomial, grow with their size,
   and that a tiny margin or a huge weight is quick to describe.
+- That a batch's memory doesn't grow with its tosses, and that a huge batch of a plain 0 or 1 is quick.
 - That fractions are in lowest terms, so that `==` compares their values.
