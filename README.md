@@ -171,20 +171,26 @@ estimate a chance from one that has none to go.
 
 ## What's proved and what's tested
 ### Proved
-These hold for calls that return, and take the `big` library's claims as given. The claims are on
-the calls in coins.stet, run.stet and batch.stet, and those about several calls are in proved.stet.
+The proofs don't show that a run lands, or that a call never panics, and they take the `big` library's
+claims as given. The claims are on the calls in coins.stet, run.stet and batch.stet, and those about
+several calls are in proved.stet.
 
-- **The odds are exact.** Each call in the first table makes a coin that describes the chance shown
-  there, however it's nested. So does each call that takes a margin, if its promise is true or isn't
-  relied on. A run starts with that chance, no draw shifts it on average, it stays from 0 to 1, and
-  it ends as 1 for heads or 0 for tails. For `polynomial`, that's the chance that your own
-  coefficients give.
+- **A coin that's sure to land has exactly the odds in the tables above,** however it's nested, if
+  each promise that it relies on is true. A run starts with that chance, no draw shifts it on
+  average, it stays from 0 to 1, and it ends as 1 for heads or 0 for tails.
 - **Refusals.** Every call but `polynomial` refuses just what's said above. A ratio is only refused
   as 0/0 if it's 0/0 whatever the sources' chances are, and a promise is only refused as false if no
-  chances of the sources make it true. `polynomial` accepts none that's outside 0 to 1 for some p.
-- **A false promise spoils none of the rules below,** which hold for every coin. A difference that
-  relies on its promise never has the chance 0. That's why a quotient lands even at p = q = 0, though
-  its landing is only tested.
+  chances of the sources make it true. `polynomial` refuses any polynomial that goes outside 0 to 1
+  for some chance p.
+- **No certainty is overlooked.** A coin is *plainly* 0 or 1 if it has been simplified to that, as p
+  times the constant 0 is. Any other has a chance strictly between 0 and 1 whenever its sources do.
+  So a ratio that's always 0/0 is refused, however it's nested, unless a false promise hides that, as
+  in p - p against p - p.
+- **A difference that relies on its promise never has the chance 0,** even if the promise is false.
+  That keeps a quotient from coming to 0/0, even at p = q = 0.
+
+The rest hold for every coin, even one whose promise is false.
+
 - **The cost is what you supplied.** `toss`, `finish`, `resume` and `answer` charge each source, and
   the fair bits, for just the draws that you gave it. A draw that fails or is refused costs nothing.
   `add` totals costs source by source.
@@ -194,27 +200,25 @@ the calls in coins.stet, run.stet and batch.stet, and those about several calls 
   `answer` had given it the same draws one by one. `answer` accepts only the draw that the run needs,
   and changes nothing otherwise. `toss` gives the outcome of one fresh run, and passes its requests
   and your draws on unchanged.
-- **A budget always stops a run.** `start` ends, and so does `resume` if your `draw` does. Any coin or
-  part that hasn't been simplified to a certainty draws at least once, and a coin that has costs
-  nothing.
+- **A budget always stops a run.** `start` ends, and so does `resume` if your `draw` does. A coin
+  that's plainly 0 or 1 costs nothing, and each toss of any other draws at least once.
 - **A batch adds up.** Its heads, tails and tosses to go are never negative, and total the number that
   you asked for, even after a failed draw. For a coin that's plainly 0 or 1, they've all landed on
   that side from the start, at no cost.
 - **A batch matches single tosses.** For any other coin, through any pauses or failed draws, it asks
   for the draws that single tosses would, and none after the last toss, and has the same counts.
 - **A batch keeps to its cost and budget.** Its cost is just the draws that you gave it, source by
-  source, and it takes just those from the budget. Its `resume` never asks for a draw that the budget
-  doesn't cover, ends if your `draw` does, and fails just when that does. Otherwise it only leaves
-  tosses to go if it can't pay for the next draw.
-- **No certainty is overlooked.** A coin that hasn't been simplified to a certainty can land either
-  way, if its sources can. So a ratio that's always 0/0 is refused, however it's nested.
-- At least half of all fair bits settle the known chance that they're drawn for, and none is asked
-  for once it's settled.
+  source. It takes just those from the budget, and never asks for one that the budget doesn't cover.
+- **A batch stops when it should.** Its `resume` ends if your `draw` does. It goes on until every toss
+  has landed, the budget can't pay for the next draw, or your `draw` fails. Only the last of those
+  makes it fail.
+- **A known chance, such as a constant, takes few fair bits.** Each bit settles it at least half the
+  time, and none is asked for once it's settled.
 
 Where the proof of the odds stops:
-- **It doesn't show that a run lands.** The step from "no draw shifts the chance" to "heads comes up
-  with that chance" is the optional stopping theorem, which needs a run that's sure to land in the
-  end. That's only tested, and it's false of a ratio that's 0/0 for your sources.
+- The step from "no draw shifts the chance" to "heads comes up with that chance" is the optional
+  stopping theorem, which is taken as given. It needs a run that's sure to land in the end. That's
+  only tested, and it's false of a ratio that's 0/0 for your sources.
 - Where a ratio is 0/0 for your sources, its chance is taken as 0, or as 1 if only heads can win.
 - It covers every rational chance of a source. Irrational ones follow by continuity, which isn't
   proved.
@@ -226,13 +230,14 @@ Where the proof of the odds stops:
 - It can't know whether your draws are fresh and independent, or your fair bits fair.
 
 ### Checked on every call
-A budget is never negative, reducing a fraction leaves no remainder, and the Bernstein coefficients
-that are found for a polynomial are from 0 to 1.
+- A budget is never negative. Making a negative one is a panic, and not a refusal.
+- Reducing a fraction leaves no remainder.
+- The Bernstein coefficients that are found for a polynomial are from 0 to 1.
 
 ### Only tested
-- **That runs land,** and that the proofs' formulas are the usual ones. With no sampling, the tests
-  pin examples of each call to 24 decimal places, and generated coins of up to three steps to a
-  millionth, however slow their ratios are.
+- **That runs land and calls don't panic,** and that the proofs' formulas are the usual ones. With no
+  sampling, the tests pin examples of each call to 24 decimal places, and generated coins of up to
+  three steps to a millionth, however slow their ratios are.
 - **That a coin with a promise lands and doesn't crash,** whether the promise is true or false. The
   tests pin examples to a millionth and generated ones to a ten-thousandth, and sample those that
   are inside an exponential or another promise.
