@@ -38,3 +38,57 @@ Each of these is deliberate, or allowed by a ticket, but could hurt a user.
 
 Three gaps that you've settled behave as NOTES.md says. A ratio that comes to 0/0, and one of two
 constants of 10^-12, use up their budget and pause. p / (p + 0) lands heads at p = 0.
+
+## 2027-01-08, a second review, at 3bad1a8
+**One bug found, of speed.** I saw no wrong odds, count or cost, and no panic.
+
+### Bug: a long sum whose weights have many denominators takes minutes to toss
+**Input.** The sum of p_k / k², for k from 1 to 100,000, where every source has the chance 3/10. That
+comes to 0.493, so the promise is true. Toss it 10,000 times, in one batch with ample budget.
+
+```stet
+parts = List.filled_by(100_000, i => (fraction(1, (i + 1) * (i + 1)), coins.source("p{i + 1}")))
+var batch = coins.sum(parts, fraction(1, 10)).start_batch(10_000)
+```
+
+**The right answer** is these counts in a few seconds. The same draws take under 2 s once the weights
+are rounded, which is what this package should spare its users. Exact odds don't need minutes either:
+the last row has exactly the same chance, though README.md says to prefer one sum to a sum of sums.
+
+**What it did.** It described the coin in 1 s, and then took six and a half minutes to toss it.
+
+| In a built program, from one seed | Heads | Flips | Fair bits | Time |
+|-|-|-|-|-|
+| The sum above | 4,943 | 790,238 | 28,580,678 | **394 s** |
+| With each weight rounded down to 18 decimal places | 4,943 | 790,238 | 28,580,678 | 1.7 s |
+| With the parts after the first 1,000 in an inner sum, as 1/1000 of the sum of 1000 p_k / k² | 4,924 | 799,411 | 17,857,584 | 1.9 s |
+
+Shorter sums show it too. With 10,000 parts, the weights 1/k² take 14 s, against 1.2 s rounded. The
+weights 1/(1 + k²), from k = 0, take 75 s, against 1.5 s. With 100 of those there's no difference.
+
+### What I tried
+I looked where the first review didn't, through callers that aren't committed.
+- The limits on tosses, at 446 settings with 50,000 tosses each: margins from 1/200 to 1 - 10^-20,
+  factors from 1 + 10^-30 to 10, and chances up to the promise's edge. All the odds matched. At worst a
+  multiple used 70% of its limit, a difference 61%, a quotient 62%, and `exp_minus` 86% of the one in
+  its comment.
+- The time to toss large coins: the sums above, a Zipf mixture of 10,000 parts, and a million
+  Bernstein coefficients. Also describing a factor of 10^1,000,000, with a margin as small.
+- Eight kinds of step, each nested 300,000 deep, run on a budget and then dropped.
+- A paused batch that's copied, one that's resumed in a new isolated task each time, a toss inside
+  another toss's `draw`, a cost added to itself, and the memory of a run that never lands.
+- Taylor series of sin² and exp with up to 101 terms, exact and from floats, for their speed alone.
+  `max_degree` at 398 and 399 for 3.99p(1 - p), at 0, and at the ends of Int.
+- `stet release`, which passes, and `stet test --js`. No test failed there, but one ran out of time,
+  and the four that count memory can't run.
+
+### For the owner to decide
+1. **Should README.md still say that "thousands of terms take seconds"?** The polynomial with 6,000
+   coefficients of 1/6000 took 136 s to accept, and the like with 3,000 took 10 s. It doesn't touch 0
+   or 1 on the way, as the first review's did. You've allowed very long ones to be slow.
+2. **Should README.md warn that a polynomial can take a flip for every term?** That one takes 5,999
+   flips a toss, and the same chance as a mixture of powers takes 1.4. 200 terms of exp(-p) take 199,
+   and `exp_minus` takes 1.2. README.md only ties the cost to how near it comes to 0 or 1.
+3. **Is "still lands if its parts do" too reassuring?** Let d be p - q with the margin 1/100, falsely
+   promised at p = 3/10 and q = 1/2. One toss of d against d hadn't landed after 244 million flips.
+   Its speed is unspecified, but with `toss`, which has no budget, a user would see a hang.
