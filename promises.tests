@@ -259,3 +259,30 @@ test "a difference or a quotient lands though its promise is false" {
   expect_landing(p().divided_by(q(), fraction(1, 2)), at)
   expect_landing(p().minus(q(), fraction(1, 2)), at)
 }
+
+test "a coin that just hands on a constant is judged as that constant" {
+  (c, margin) = (constant(3, 4), fraction(1, 5))
+  coin = each(
+    coins.product([c]),
+    c.power(1),
+    c.times(constant(1)),
+    c.times(p().power(0)),
+    c.minus(constant(0), margin),
+    coins.product([c]).power(1),
+  )
+
+  expect twice(coin) fails :false_promise
+}
+
+test "so it is in a difference or a quotient" {
+  (tenth, margin) = (coins.product([constant(1, 10)]), fraction(1, 5))
+  expect tenth.minus(q(), margin) fails :false_promise
+  expect p().divided_by(tenth, margin) fails :false_promise
+}
+
+test "a product of one coin is accepted wherever that coin is" {
+  two_fifths = coins.product([constant(2, 5)])
+  expect twice(two_fifths, fraction(1, 4)) fails :false_promise
+  expect_coin(twice(two_fifths), At { p: 0.3 }, 0.8, max_flips: 0.0)
+  expect_coin(twice(coins.product([p()])), At { p: 0.3 }, 0.6, max_flips: 100.0)
+}
