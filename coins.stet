@@ -138,6 +138,10 @@ pub fn Coin.times(self, other: Coin) -> Coin {
     result.chance(world) == @chance(world).times(other.chance(world))
   }
 
+  // A call that only hands a coin on returns that very coin, so a promise judges the two alike.
+  claim if @is_plainly(true) { identical(result, other) }
+  claim if other.is_plainly(true) { identical(result, self) }
+
   Coin { plan: plans.both(@plan, other.plan) }
 }
 
@@ -145,6 +149,9 @@ pub fn Coin.times(self, other: Coin) -> Coin {
 // lands tails.
 pub fn product(factors: [Coin]) -> Coin {
   claim every world: World { result.chance(world) == product_of(factors, world) }
+  claim every i, factor in factors {
+    if every j, other in factors { j == i or other.is_plainly(true) } { identical(result, factor) }
+  }
 
   var plan = plans.certain(true)
   for factor in reverse factors { plan = plans.both(factor.plan, plan) }
@@ -154,6 +161,7 @@ pub fn product(factors: [Coin]) -> Coin {
 // p to this power. It stops at the first tails.
 pub fn Coin.power(self, exponent: Int) -> Coin fails Refusal {
   claim fails == (exponent < 0)
+  claim if succeeds and exponent == 1 { identical(result, self) }
   claim if succeeds {
     every world: World { result.chance(world) == @chance(world).power(exponent) }
   }
@@ -412,6 +420,8 @@ pub fn Coin.minus(self, other: Coin, margin: Fraction) -> Coin fails Refusal {
       if is_plain or has_room(q, m, p) { result.chance(world) == p.minus(q) }
     }
   }
+
+  claim if succeeds and other.is_plainly(false) { identical(result, self) }
 
   // It can land heads however false the promise is, which is why a quotient is never 0/0.
   claim if succeeds and not is_plain {

@@ -263,9 +263,46 @@ test "one that needs 908 tosses has its chance" {
   expect low <= bernstein_at(form, 0.3) / 6.0 <= high and high - low < 1e-6
 }
 
+// The ways to hand a coin on, with its chance unchanged.
+type Handover =
+  | times_one
+  | one_times
+  | product(Exponent, Exponent)
+  | power
+  | minus_zero
+  | over_one
+  | mixture
+  | sum
+
+// In the second place is whether the 0 and the 1 are constants, or are simplified from a source.
+type Handovers = List<(Handover, Bool)> where it.size <= 4
+
+fn handed_on(n: Sixths, handovers: Handovers) -> Coin {
+  var coin = coins.constant(sixths(n))
+  for (handover, is_bare) in handovers {
+    one = if is_bare { coins.constant(sixths(6)) } else { coins.source("p").power(0) }
+    zero = one.complement()
+    coin = match handover {
+      :times_one => coin.times(one)
+      :one_times => one.times(coin)
+      :product(ahead, behind) =>
+        coins.product(List.filled(ahead, one) + [coin] + List.filled(behind, one))
+      :power => coin.power(1)
+      :mixture => coins.mixture([(sixths(6), coin)])
+      :minus_zero if n > 0 => coin.minus(zero, sixths(1))
+      :over_one if n < 6 => coin.divided_by(one, sixths(1))
+      :sum if n < 6 => coins.sum([(sixths(6), coin), (sixths(6), zero)], sixths(1))
+      // Their own promise would be false.
+      :minus_zero | :over_one | :sum => coin
+    }
+  }
+
+  coin
+}
+
 // A promise is made about two coins and some constants. `hidden` is a constant that's tossed, so
 // that a promise can't be judged by it.
-type Term = first | second | not_first | constant(Sixths) | hidden(Sixths)
+type Term = first | second | not_first | constant(Sixths, Handovers) | hidden(Sixths)
 
 // A weight is in halves, and a margin in sixtieths.
 type Weight = Int where -1 <= it <= 5
@@ -277,7 +314,7 @@ fn Term.coin(self, a: Coin, b: Coin) -> Coin {
     :first => a
     :second => b
     :not_first => a.complement()
-    :constant(n) => coins.constant(sixths(n))
+    :constant(n, handovers) => handed_on(n, handovers)
     :hidden(n) => coins.constant(sixths(6 - n)).complement()
   }
 }
@@ -295,7 +332,7 @@ fn Promise.coin(self, a: Coin, b: Coin, sixtieths: Int) -> Coin {
 // Returns a term's chance in thirtieths, if a promise is judged by it.
 fn Term.known(self) -> Int? {
   match self {
-    :constant(n) => 5 * n
+    :constant(n, _) => 5 * n
     :hidden(n) if n == 0 or n == 6 => 5 * n
     else => none
   }
@@ -306,7 +343,7 @@ fn Term.thirtieths(self, p: Tenths, q: Tenths) -> Int {
     :first => 3 * p
     :second => 3 * q
     :not_first => 30 - 3 * p
-    :constant(n) | :hidden(n) => 5 * n
+    :constant(n, _) | :hidden(n) => 5 * n
   }
 }
 
