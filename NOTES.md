@@ -20,6 +20,7 @@ None.
    asked for.
 10. If my budget is enough, a batch gives the same counts and cost as that many single tosses on the
     same draws. Rules 3 to 5 hold for a batch as they do for a run.
+11. A promise is refused as false only if no chances of my sources could keep it.
 
 ## Other rules that a user would notice
 - Sources with the same name are the same source, and share one line of the cost.
@@ -43,8 +44,8 @@ None.
 - An empty product is 1, and so is any coin to the power 0. An empty sum is 0. An empty mixture or
   polynomial is refused.
 - A promise is judged by the chances of its coins that are constants, or plainly 0 or 1. A coin that
-  just hands on a constant, such as a mixture with that one part, counts as the constant. One that
-  has to toss it first, such as its complement, may have any chance.
+  just hands on a constant, in the ways that README.md lists, counts as the constant. One that has to
+  toss it first, such as its complement or a polynomial in it, may have any chance.
 - A promise that's known to be false is refused even where none is needed, as in 1 times the constant
   9/10 with the margin 1/5. A negative weight is refused even on a part that's plainly 0.
 - If a promise has several faults, the refusal names its margin first, and then a negative weight.

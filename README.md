@@ -109,8 +109,12 @@ they leave, as the example does. Use the largest margin that you're sure of.
 
 These calls refuse a margin that isn't strictly between 0 and 1, a negative factor or weight, and a
 promise that's known to be false. To judge that, a coin that's directly a constant, or plainly 0 or
-1, has its own chance, and any other may have any. So 2 times the constant 3/4 is refused, but
-p - p isn't.
+1, has its own chance. So does one that just hands on a constant c: c times 1, 1 times c, the product
+or mixture of c alone, c to the power 1, c - 0 or c / 1. Any plain 0 or 1 will do there, and these can
+be inside each other. So 2 times the constant 3/4 is refused, and so is 2 times its first power.
+
+**Deeper contradictions aren't found,** since other coins are taken to have any chance. p - p is
+accepted, and so is 2 times the complement of the constant 1/4, though neither promise can be true.
 
 Some coins that aren't refused don't rely on their promise, and are exact for any chances:
 - A sum never tosses a part that's plainly 0 or has the weight 0, and leaves it out of W. If W is
@@ -182,6 +186,8 @@ several calls are in proved.stet.
   as 0/0 if it's 0/0 whatever the sources' chances are, and a promise is only refused as false if no
   chances of the sources make it true. `polynomial` refuses any polynomial that goes outside 0 to 1
   for some chance p.
+- **A coin that's handed on is the same coin,** so every promise judges the two alike. That's proved of
+  a product whose other factors are plainly 1, of the power 1, and of subtracting a plain 0.
 - **No certainty is overlooked.** A coin is *plainly* 0 or 1 if it has been simplified to that, as p
   times the constant 0 is. Any other has a chance strictly between 0 and 1 whenever its sources do.
   So a ratio that's always 0/0 is refused, however it's nested, unless a false promise hides that, as
@@ -245,7 +251,7 @@ Where the proof of the odds stops:
   doesn't rely on its promise draws no more than is said above.
 - **That `polynomial` accepts every suitable polynomial,** and raises its degree no further than it
   has to, or than `max_degree` allows.
-- Which reason a refusal gives.
+- Which reason a refusal gives, and that c / 1 and a mixture of c alone count as the constant c.
 - That a toss stops early where its call says so, as a product does at its first tails.
 - That `total_flips` adds up the sources' flips.
 - How the memory for a mixture or a sum, and the work of judging a polynomial, grow with their size,

@@ -188,6 +188,7 @@ pub fn branch(selector: Plan, if_heads: Plan, if_tails: Plan) -> Plan {
   }
 
   if certain_side(if_heads) is some(side) and certain_side(if_tails) == side { return if_heads }
+  if certain_side(if_heads) == true and certain_side(if_tails) == false { return selector }
   Frozen.of(Step.branch(Branch { selector, if_heads, if_tails }))
 }
 
@@ -363,10 +364,12 @@ pub fn difference(first: Plan, second: Plan, margin: Fraction) -> Plan {
     if is_plain or rational.has_room(q, margin.value(), p) { result.chance(world) == p.minus(q) }
   } by {
     rational.a_difference_is_a_sum(first.chance(world), second.chance(world), margin.value())
+    rational.minus_zero(first.chance(world))
   }
 
   claim is_plain or every world: World { result.chance(world) != rational.zero() }
 
+  if certain_side(second) == false { return first }
   one = fractions.one()
   shares = [Share { weight: one, plan: complement(first) }, Share { weight: one, plan: second }]
   prove rational.sum(counted_weights(shares)).is_chance() == is_plain by {

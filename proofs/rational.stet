@@ -665,6 +665,8 @@ proof fn minus_of_ratios(a: Int, b: Int, c: Int, d: Int) {
   )
 }
 
+pub proof fn minus_zero(x: Rational) { claim x.minus(zero()) == x }
+
 pub proof fn a_difference_is_a_sum(p: Rational, q: Rational, m: Rational) {
   claim p.complement().plus(q).complement() == p.minus(q)
   claim if has_room(q, m, p) { has_room(p.complement().plus(q), m, one()) }
