@@ -41,6 +41,8 @@ None.
   weight would then silently change the odds.
 - A coin that's made only of constants isn't worked out ahead, unless it's 0 or 1. So a ratio of two
   constants of 1 in 10^12 takes that many rounds, though its chance is just 1/2.
+- A product's factors are tossed in order, up to the first tails, however it was built. One that's
+  built a factor at a time takes at most ten times as long to toss as the same list.
 - An empty product is 1, and so is any coin to the power 0. An empty sum is 0. An empty mixture or
   polynomial is refused.
 - A promise is judged by the chances of its coins that are constants, or plainly 0 or 1. A coin that

@@ -253,6 +253,7 @@ Where the proof of the odds stops:
   has to, or than `max_degree` allows.
 - Which reason a refusal gives, and that c / 1 and a mixture of c alone count as the constant c.
 - That a toss stops early where its call says so, as a product does at its first tails.
+- That a product's factors are tossed in order, and are quick to reach, however it was built.
 - That `total_flips` adds up the sources' flips.
 - How the memory for a mixture or a sum, and the work of judging a polynomial, grow with their size,
   and that a tiny margin or a huge weight is quick to describe.

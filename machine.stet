@@ -113,7 +113,7 @@ fn advance(edit frames: List<Frame>, take first: Move) -> Position {
         :certain(side) => :report(side)
         :source(name) => return :flipping(name)
         :known(Known { chance }) => return :comparing(chance)
-        :branch(Branch { selector, if_heads, if_tails }) =>
+        :branch(Branch { selector, if_heads, if_tails, .. }) =>
           call(edit frames, selector, :branching(if_heads, if_tails))
         :race(race) => call(edit frames, race.pick, :picking(race))
         :series(Series { part }) => call(edit frames, part, :at_trial(part, 1))

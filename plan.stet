@@ -3,7 +3,7 @@
 // Plans are only made by the functions here, which replace any that needs no randomness with
 // `certain`. So every other plan draws at least once, and a budget of draws can always stop a run.
 
-part walk, proofs/plan, proofs/walk
+part product, walk, proofs/plan, proofs/walk
 
 import big { Nat }
 import ./chance { Chance }
@@ -39,7 +39,7 @@ pub spec fn Step.chance(self, world: World) -> Rational {
     :certain(side) => certainty(side)
     :source(name) => world.chance_of(name)
     :known(known) => known.chance.value()
-    :branch(Branch { selector, if_heads, if_tails }) =>
+    :branch(Branch { selector, if_heads, if_tails, .. }) =>
       mix(selector.chance(world), if_heads.chance(world), if_tails.chance(world))
     :race(race) => race.chance(world)
     :series(series) => world.exp_minus(series.part.chance(world))
@@ -71,11 +71,17 @@ pub type Branch {
   pub readonly selector: Plan,
   pub readonly if_heads: Plan,
   pub readonly if_tails: Plan,
+
+  // This is 0 unless the branch is a product, and only decides how its factors are grouped.
+  rank: Int = 0,
 }
   claim not @selector.is_certain()
   claim every side: Bool {
     not (@if_heads.is_always(side) and @if_tails.is_always(side))
   }
+
+  // It never just hands its selector on.
+  claim not (@if_heads.is_always(true) and @if_tails.is_always(false))
 
 pub type Series { pub readonly part: Plan }
   claim @part.value is not :certain(false)
@@ -189,6 +195,7 @@ pub fn branch(selector: Plan, if_heads: Plan, if_tails: Plan) -> Plan {
 
   if certain_side(if_heads) is some(side) and certain_side(if_tails) == side { return if_heads }
   if certain_side(if_heads) == true and certain_side(if_tails) == false { return selector }
+  if certain_side(if_tails) == false { return product(selector, if_heads, if_tails) }
   Frozen.of(Step.branch(Branch { selector, if_heads, if_tails }))
 }
 

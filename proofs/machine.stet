@@ -114,7 +114,7 @@ spec fn starts_well(plan: Plan, world: World) -> Bool {
     :certain(side) => chance == certainty(side)
     :source(name) => chance == world.chance_of(name)
     :known(known) => chance == known.chance.value()
-    :branch(Branch { selector, if_heads, if_tails }) =>
+    :branch(Branch { selector, if_heads, if_tails, .. }) =>
       chance == Frame.branching(if_heads, if_tails).mixed(selector.chance(world), world)
     :race(race) => chance == Frame.picking(race).mixed(race.pick.chance(world), world)
     :series(Series { part }) => chance == Frame.at_trial(part, 1).mixed(part.chance(world), world)

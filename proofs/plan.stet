@@ -52,7 +52,7 @@ pub proof fn no_certainty_is_hidden(plan: Plan, world: World) {
     :certain(_) => {}
     :source(name) => a_source_is_uncertain(name, world)
     :known(Known { chance }) => rational.ends_of_ratio(chance.heads.value(), chance.total.value())
-    :branch(Branch { selector, if_heads, if_tails }) => {
+    :branch(Branch { selector, if_heads, if_tails, .. }) => {
       no_certainty_is_hidden(selector, world)
       no_certainty_is_hidden(if_heads, world)
       no_certainty_is_hidden(if_tails, world)
