@@ -98,3 +98,22 @@ test "a long batch fits in less memory than a byte for each toss" {
 
   expect heads == tosses
 }
+
+// Each step of big arithmetic allocates its result, so this measures the work of 100 tosses.
+fn bytes_to_toss(coin: Coin) -> Int {
+  var rng = random.new(1)
+  sim.bytes_allocated(() => {
+    for _ in 0..100 {
+      _ = coin.toss(request => rng.below(10) < if request is :fair_bit { 5 } else { 3 })
+    }
+  })
+}
+
+test "a long sum with exact weights is about as cheap to toss as its rounded twin" {
+  (divisor, places) = (each(1, 3), 10.pow(18))
+  denominators = List.filled_by(1000, k => divisor * (1 + k * k))
+  exact = denominators.map(d => (fraction(1, d), p()))
+  rounded = denominators.map(d => (fraction(places / d, places), p()))
+  expect bytes_to_toss(coins.sum(exact, fraction(1, 10)))
+    < 2 * bytes_to_toss(coins.sum(rounded, fraction(1, 10)))
+}
