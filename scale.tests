@@ -1,6 +1,7 @@
 // Describes large coins, to see that the memory and time that takes keep in step with their size.
-// A long batch takes no more memory than a short one.
+// A long batch takes no more memory than a short one, and long numbers add little to a toss.
 
+import big { Integer }
 import random
 import sim
 import tasks
@@ -116,4 +117,48 @@ test "a long sum with exact weights is about as cheap to toss as its rounded twi
   rounded = denominators.map(d => (fraction(places / d, places), p()))
   expect bytes_to_toss(coins.sum(exact, fraction(1, 10)))
     < 2 * bytes_to_toss(coins.sum(rounded, fraction(1, 10)))
+}
+
+// The places where a coin can be given a fraction.
+type Role =
+  | constant
+  | mixture
+  | against
+  | scale_odds
+  | exp_minus
+  | bernstein
+  | polynomial
+  | light_sum
+  | heavy_sum
+  | multiple
+  | minus
+  | divided_by
+
+// The fraction is just above this many tenths, and its denominator has this many digits.
+fn Role.coin(self, tenths: Int, digits: Size) -> Coin {
+  excess = Fraction.of(Integer.from_int(3).pow(digits), Integer.from_int(10).pow(digits))
+  x = fraction(tenths, 10).plus(excess)
+  (one, c) = (fraction(1), coins.constant(x))
+  rest = one.plus(x.times(fraction(-1)))
+  match self {
+    :constant => c
+    :mixture => coins.mixture([(x, p()), (rest, c)])
+    :against => p().against(p(), weight: x)
+    :scale_odds => p().scale_odds(x)
+    :exp_minus => p().exp_minus(one.plus(x))
+    :bernstein => p().bernstein([x, rest, x])
+    :polynomial => p().polynomial([x, rest])
+    :light_sum => coins.sum([(x.times(x), p()), (x.times(rest), p())], margin: x)
+    :heavy_sum => coins.sum([(x, p()), (one, p())], margin: x)
+    :multiple => p().multiple(one.plus(x), margin: x)
+    :minus => p().complement().minus(c.times(p()), margin: x)
+    :divided_by => c.times(p()).divided_by(p().complement(), margin: x)
+  }
+}
+
+test "wherever a long fraction is used, a toss takes little more work than with a short one" {
+  set_time_limit(120s)
+  (role, tenths) = (each(Role.all), each(2, 5))
+  expect bytes_to_toss(role.coin(tenths, digits: 3000))
+    < 2 * bytes_to_toss(role.coin(tenths, digits: 9))
 }
