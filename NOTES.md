@@ -5,7 +5,8 @@ None.
 
 ## Rules that must always hold
 1. If my promises are true, my coin lands heads with exactly the chance that I described, however
-   it's nested. A coin with no promise in it does so whatever my sources' chances are.
+   it's nested and however long its numbers are. A coin with no promise in it does so whatever my
+   sources' chances are.
 2. Only whole numbers decide an outcome. Nothing is rounded, estimated or cut off.
 3. A run never draws more than my budget allows.
 4. Running out of budget never decides an outcome. I can resume the run, and it ends as it would
@@ -52,6 +53,7 @@ None.
   9/10 with the margin 1/5. A negative weight is refused even on a part that's plainly 0.
 - If a promise has several faults, the refusal names its margin first, and then a negative weight.
 - Describing a coin with a promise is quick, however small the margin or large the weights.
+- A sum with exact weights takes at most five times as long to toss as it would with them rounded.
 - A budget limits the flips of all sources together, and fair bits apart from them.
 - If a batch's budget runs out or its draw fails partway through a toss, that toss is kept, and goes
   on from there. Until it lands it counts as still to go, but its draws are already in the cost.

@@ -46,7 +46,8 @@ demo/main.stet is a longer program, which compares six coins with their formulas
 ## Describing a coin
 Here the coins `a` and `b` have the chances p and q. Coefficients are exact fractions, from
 `fraction(2, 3)`, `fraction(5)`, or `Fraction.of` for integers of any size. Any coin can be part of
-another, and each use of it is an independent toss.
+another, and each use of it is an independent toss. There's no need to round a coefficient, since long
+numbers add little to the time that a toss takes.
 
 | Call | Chance of heads | Refused if |
 |-|-|-|
@@ -257,5 +258,6 @@ Where the proof of the odds stops:
 - That `total_flips` adds up the sources' flips.
 - How the memory for a mixture or a sum, and the work of judging a polynomial, grow with their size,
   and that a tiny margin or a huge weight is quick to describe.
+- That long numbers add little to the work of a toss.
 - That a batch's memory doesn't grow with its tosses, and that a huge batch of a plain 0 or 1 is quick.
 - That fractions are in lowest terms, so that `==` compares their values.

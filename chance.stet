@@ -38,6 +38,10 @@ pub fn Chance.from_odds(heads: Nat, tails: Nat) -> Chance {
   Chance { heads, total: heads.add(tails) }
 }
 
+pub fn Chance.certain(is_heads: Bool) -> Chance {
+  Chance { heads: Nat.from_u64(if is_heads { 1 } else { 0 }), total: Nat.from_u64(1) }
+}
+
 // Returns true if the chance is 1, false if it's 0, and none if it's in between.
 pub fn Chance.certain_side(self) -> Bool? {
   claim (result == true) == (@heads.value() == @total.value())
@@ -55,7 +59,7 @@ pub fn Chance.certain_side(self) -> Bool? {
 // if that number is below the chance. Each bit picks one half of the range, and the result is the
 // part of that half that's below the chance.
 pub fn Chance.after_bit(self, bit: Bool) -> Chance {
-  claim result.value() == @value_after(bit)
+  claim result.value() == value_after(@heads.value(), @total.value(), bit)
 
   doubled = @heads.add(@heads)
   heads = match doubled.checked_sub(@total) {
@@ -75,16 +79,18 @@ pub proof fn a_fair_bit_keeps_the_chance(chance: Chance) {
   claim low.heads.value() + high.heads.value() == 2 * chance.heads.value()
 }
 
-pub spec fn Chance.value_after(self, bit: Bool) -> Rational {
-  (doubled, total) = (2 * @heads.value(), @total.value())
-  ratio(if bit { max(doubled - total, 0) } else { min(doubled, total) }, total)
+pub spec fn value_after(heads: Int, total: Int, bit: Bool) -> Rational {
+  require total > 0
+
+  ratio(if bit { max(2 * heads - total, 0) } else { min(2 * heads, total) }, total)
 }
 
 // The same rule, in the terms of the machine's proof.
-pub proof fn a_fair_bit_keeps_the_value(chance: Chance) {
-  claim chance.value() == mix(ratio(1, 2), chance.value_after(true), chance.value_after(false))
+pub proof fn a_fair_bit_keeps_the_value(heads: Int, total: Int) {
+  require total > 0
+  claim ratio(heads, total)
+    == mix(ratio(1, 2), value_after(heads, total, true), value_after(heads, total, false))
 
-  (heads, total) = (chance.heads.value(), chance.total.value())
   (high, low) = (max(2 * heads - total, 0), min(2 * heads, total))
   rational.mix_of_ratios(1, 2, high, total, low, total)
   rational.same_ratio(heads, total, high * total + low * total, 2 * total * total)

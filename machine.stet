@@ -3,16 +3,17 @@
 
 part proofs/machine
 
-import ./chance as chances { Chance }
+import ./chance as chances
 import ./formula { World }
 import ./plan as plans { Branch, Count, Known, Plan, Race, Series, Walk }
 import ./rational { Rational, certainty, mix, ratio }
+import ./threshold { Threshold }
 
 // A draw that a run needs: a fresh flip of the source with this name, or a fresh fair bit.
 pub type Request = flip(Text) | fair_bit
 
 // What the machine is waiting for, or how it ended.
-pub type Position = flipping(Text) | comparing(Chance) | landed(Bool)
+pub type Position = flipping(Text) | comparing(Threshold) | landed(Bool)
 
 // A step that has tossed one of its parts, and is waiting to hear how that landed.
 type Frame =

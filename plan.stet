@@ -10,6 +10,7 @@ import ./chance { Chance }
 import ./formula { World }
 import ./fraction as fractions { Fraction }
 import ./rational { Rational, certainty, mix, ratio }
+import ./threshold { Threshold }
 
 // A plan's parts are shared, and not copied.
 pub type Plan = Frozen<Step>
@@ -64,7 +65,7 @@ pub spec fn Step.bound(self, side: Bool) -> Rational {
   }
 }
 
-pub type Known { pub readonly chance: Chance }
+pub type Known { pub readonly chance: Threshold }
   claim @chance.certain_side() is none
 
 pub type Branch {
@@ -176,7 +177,7 @@ pub fn known(chance: Chance) -> Plan {
   claim every world: World { result.chance(world) == chance.value() }
 
   if chance.certain_side() is some(side) { return certain(side) }
-  Frozen.of(Step.known(Known { chance }))
+  Frozen.of(Step.known(Known { chance: Threshold.new(chance) }))
 }
 
 // Tosses the selector, and then lands as one of the other two does.
@@ -344,10 +345,39 @@ pub fn sum(shares: [Share], margin: Fraction) -> Plan {
   prove weights(counted) == counted_weights(shares)
   prove every world: World { weighted(counted, world) == weighted(shares, world) }
   whole = pool(counted)
-  match Chance.of(whole.weight) {
-    some(weight) => both(known(weight), whole.plan)
-    none => walk(whole.plan, whole.weight, margin)
+  if Chance.of(whole.weight) is some(weight) { return both(known(weight), whole.plan) }
+  short = whole.with_short_weight()
+  walk(short.plan, short.weight, margin)
+}
+
+// A walk works with its factor at every step, so a long weight w is raised to the next 1024th, v.
+// The plan is then only tossed with the chance w/v, which takes back exactly what that adds.
+fn Share.with_short_weight(self) -> Share {
+  proved require @weight.numerator.value() > 0
+  claim result.weight.numerator.value() > 0
+  claim every world: World { result.weighted(world) == @weighted(world) }
+
+  (numerator, denominator) = (@weight.numerator.magnitude, @weight.denominator.magnitude)
+  if not threshold.is_long(denominator) { return self }
+  scale = Nat.from_u64(1024)
+  scaled = numerator.mul(scale)
+  split = scaled.div_rem(denominator) else panic("a denominator isn't 0")
+  raised = split.quotient.add(Nat.from_u64(1))
+  weight = fractions.reduced(raised.to_integer(), scale.to_integer())
+  kept = Chance.out_of(scaled, raised.mul(denominator))
+  prove every world: World {
+    weight.value().times(kept.value().times(@plan.chance(world))) == @weighted(world)
+  } by {
+    rational.a_raise_is_taken_back(
+      numerator.value(),
+      denominator.value(),
+      split.quotient.value() + 1,
+      1024,
+    )
+    rational.times_regroups(weight.value(), kept.value(), @plan.chance(world))
   }
+
+  Share { weight, plan: both(known(kept), @plan) }
 }
 
 // A part that's plainly 0 adds nothing to a sum, so its weight isn't counted.
@@ -412,8 +442,10 @@ pub fn constant_chance(plan: Plan) -> Fraction? {
 
   match plan.value {
     :certain(side) => if side { fractions.one() } else { fractions.zero() }
-    :known(Known { chance }) =>
+    :known(known) => {
+      chance = known.chance.to_chance()
       fractions.reduced(chance.heads.to_integer(), chance.total.to_integer())
+    }
     else => none
   }
 }
@@ -467,6 +499,12 @@ pub fn series(plan: Plan) -> Plan {
 pub fn trial(plan: Plan, k: u64) -> Plan {
   claim every world: World {
     result.chance(world) == ratio(1, k).times(plan.chance(world))
+  }
+
+  // It starts with a draw, which the machine's proof that it can't spin relies on.
+  claim if k > 1 and not plan.is_always(false) {
+    result.value is :known(_)
+      or (result.value is :branch(branch) and branch.selector.value is :known(_))
   }
 
   both(known(Chance.out_of(Nat.from_u64(1), Nat.from_u64(k))), plan)

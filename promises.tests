@@ -151,6 +151,41 @@ test "a sum whose weights that count total at most 1 needs no promise, and one f
   }
 }
 
+// n/d, plus this many parts in 10^100.
+fn nearly(n: Int, d: Int, parts: Int) -> Fraction {
+  fraction(n, d).plus(Fraction.of(Integer.from_int(parts), Integer.from_int(10).pow(100)))
+}
+
+test "a factor's hundredth digit still counts" {
+  margin = fraction(1, 2)
+  expect p().multiple(nearly(0, 1, 1), margin).toss(request => request is :flip(_)).is_heads
+  expect not p().multiple(nearly(1, 1, -1), margin).toss(_ => true).is_heads
+}
+
+test "so does a constant's, when a promise is judged" {
+  expect twice(coins.constant(nearly(2, 5, 1))) fails :false_promise
+  _ = twice(coins.constant(nearly(2, 5, 1)), margin: nearly(1, 5, -2))
+}
+
+test "a long factor has its chance, right up to the edge of its margin" {
+  (n, at) = each((1, At { p: 0.75 }), (2, At { p: 0.375 }), (2, At { p: 0.0 }))
+  coin = p().multiple(nearly(n, 1, 1), margin: nearly(1, 4, -1))
+  expect_coin(coin, at, F64(n) * at.p, max_flips: 40.0 * F64(n))
+}
+
+test "a long sum whose weights total exactly 1 lands as its one flip does" {
+  size = 10_000
+  weights = List.filled_by(size - 1, k => fraction(1, (k + 1) * (k + 2))) + [fraction(1, size)]
+  coin = sum(List.filled_by(size, k => (weights[k], coins.source("s{k}"))), fraction(1, 2))
+  var rng = random.new(1)
+  for n in 0..1000 {
+    // The fair bits go from all false to all true.
+    (flip, lean) = (n % 2 == 0, F64(n % 5) / 4.0)
+    outcome = coin.toss(request => if request is :fair_bit { rng.chance(lean) } else { flip })
+    expect outcome.is_heads == flip and outcome.cost.total_flips() == 1
+  }
+}
+
 test "a sum with no parts left is plainly 0" {
   margin = fraction(1, 2)
   zero = each(sum([], margin), p().multiple(fraction(0), margin), twice(p().times(constant(0))))

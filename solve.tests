@@ -127,8 +127,10 @@ fn after_landing(machine: Machine, side: Bool) -> Machine {
 fn chance_of_landing_heads(machine: Machine, chance_of: fn(Str) -> F64) -> F64 {
   match machine.position {
     :flipping(name) => chance_of(name)
-    :comparing(chance) =>
+    :comparing(threshold) => {
+      chance = threshold.to_chance()
       chance.heads.to_integer().divide_to_float(chance.total.to_integer()) else panic("it's finite")
+    }
     :landed(_) => panic("it draws no more")
   }
 }

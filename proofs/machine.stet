@@ -160,7 +160,7 @@ pub proof fn a_draw_keeps_the_chance(machine: Machine, world: World) {
   )
 
   if machine.position is :comparing(chance) {
-    chances.a_fair_bit_keeps_the_value(chance)
+    chances.a_fair_bit_keeps_the_value(chance.heads(), chance.total())
     through_a_mix(
       machine.frames,
       ratio(1, 2),

@@ -271,6 +271,14 @@ pub proof fn times_regroups(x: Rational, y: Rational, z: Rational) {
   same_value(a.times(b).times(c), a.times(b.times(c)))
 }
 
+// v(w/v) is w, where w is a/b and v is c/d.
+pub proof fn a_raise_is_taken_back(a: Int, b: Int, c: Int, d: Int) {
+  require b > 0, c > 0, d > 0
+  claim ratio(c, d).times(ratio(a * d, c * b)) == ratio(a, b)
+
+  same_value(over(c, d).times(over(a * d, c * b)), over(a, b))
+}
+
 pub proof fn powers_multiply(x: Rational, m: Int, n: Int) {
   require m >= 0, n >= 0
   decreases m
