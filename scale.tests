@@ -119,6 +119,22 @@ test "a long sum with exact weights is about as cheap to toss as its rounded twi
     < 2 * bytes_to_toss(coins.sum(rounded, fraction(1, 10)))
 }
 
+type Place = Int where 0 <= it < 500
+type Places = List<Place> where it.size <= 4
+
+test "so is one whose weights are nearly all too small to survive rounding" (places: Places) {
+  set_time_limit(120s)
+  tiny = Fraction.of(Integer.from_int(1), Integer.from_int(10).pow(20))
+  var exact = List.filled(500, (tiny, p())), rounded = List.filled(500, (fraction(0), p()))
+  for place in places + [Place(0)] {
+    exact[place].0 = fraction(2, 5)
+    rounded[place].0 = fraction(2, 5)
+  }
+
+  expect bytes_to_toss(coins.sum(exact, fraction(2, 5)))
+    < 2 * bytes_to_toss(coins.sum(rounded, fraction(2, 5)))
+}
+
 // The places where a coin can be given a fraction.
 type Role =
   | constant
