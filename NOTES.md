@@ -53,7 +53,8 @@ None.
   9/10 with the margin 1/5. A negative weight is refused even on a part that's plainly 0.
 - If a promise has several faults, the refusal names its margin first, and then a negative weight.
 - Describing a coin with a promise is quick, however small the margin or large the weights.
-- A sum with exact weights takes at most five times as long to toss as it would with them rounded.
+- A sum with exact weights takes at most five times as long to toss as it would with them rounded,
+  unless rounding takes their total from above 1 to at most 1, where no promise is needed.
 - A budget limits the flips of all sources together, and fair bits apart from them.
 - If a batch's budget runs out or its draw fails partway through a toss, that toss is kept, and goes
   on from there. Until it lands it counts as still to go, but its draws are already in the cost.

@@ -344,10 +344,33 @@ pub fn sum(shares: [Share], margin: Fraction) -> Plan {
   counted = shares.map(share => share.counted())
   prove weights(counted) == counted_weights(shares)
   prove every world: World { weighted(counted, world) == weighted(shares, world) }
-  whole = pool(counted)
+  whole = pool_tiny_apart(counted)
   if Chance.of(whole.weight) is some(weight) { return both(known(weight), whole.plan) }
   short = whole.with_short_weight()
   walk(short.plan, short.weight, margin)
+}
+
+// Like `pool`. But if most of the weights are tiny, it pools those apart, so that a toss doesn't
+// make a choice for each halving of parts that it will hardly ever pick.
+fn pool_tiny_apart(shares: [Share]) -> Share {
+  proved require every share in shares { not share.weight.is_negative() }
+  claim not result.weight.is_negative()
+  claim result.weight.value() == rational.sum(weights(shares))
+  claim every world: World {
+    result.weighted(world) == rational.sum(weighted(shares, world))
+  } by {
+    parting_keeps_the_sums(shares, world)
+  }
+
+  tiny = shares.filter(share => share.is_tiny())
+  if tiny.size <= shares.size / 2 { return pool(shares) }
+  proof parting_keeps_the_weights(shares)
+  pool_two(pool(shares.filter(share => not share.is_tiny())), pool(tiny))
+}
+
+// Whether the weight is below about 2^-32.
+fn Share.is_tiny(self) -> Bool {
+  @weight.denominator.magnitude.bit_length() - @weight.numerator.magnitude.bit_length() > 32
 }
 
 // A walk works with its factor at every step, so a long weight w is raised to the next 1024th, v.

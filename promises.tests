@@ -173,6 +173,12 @@ test "a long factor has its chance, right up to the edge of its margin" {
   expect_coin(coin, at, F64(n) * at.p, max_flips: 40.0 * F64(n))
 }
 
+test "tiny weights that outnumber the rest still count" {
+  tiny = (fraction(1, 10.pow(15)), q())
+  coin = sum([tiny, (fraction(1, 2), p()), tiny], fraction(1, 2))
+  expect has_chance(coin, fraction(15 * 10.pow(14) + 16, 10.pow(16)))
+}
+
 test "a long sum whose weights total exactly 1 lands as its one flip does" {
   size = 10_000
   weights = List.filled_by(size - 1, k => fraction(1, (k + 1) * (k + 2))) + [fraction(1, size)]

@@ -100,13 +100,15 @@ test "a long batch fits in less memory than a byte for each toss" {
   expect heads == tosses
 }
 
+fn draw(edit rng: random.Rng, request: coins.Request) -> Bool {
+  rng.below(10) < if request is :fair_bit { 5 } else { 3 }
+}
+
 // Each step of big arithmetic allocates its result, so this measures the work of 100 tosses.
 fn bytes_to_toss(coin: Coin) -> Int {
   var rng = random.new(1)
   sim.bytes_allocated(() => {
-    for _ in 0..100 {
-      _ = coin.toss(request => rng.below(10) < if request is :fair_bit { 5 } else { 3 })
-    }
+    for _ in 0..100 { _ = coin.toss(request => draw(edit rng, request)) }
   })
 }
 
@@ -117,6 +119,13 @@ test "a long sum with exact weights is about as cheap to toss as its rounded twi
   rounded = denominators.map(d => (fraction(places / d, places), p()))
   expect bytes_to_toss(coins.sum(exact, fraction(1, 10)))
     < 2 * bytes_to_toss(coins.sum(rounded, fraction(1, 10)))
+}
+
+// The work for 1,000 flips, which depends less on luck than that for a few long tosses.
+fn bytes_for_flips(coin: Coin) -> Int {
+  var rng = random.new(1), batch = coin.start_batch(Int.max_value())
+  var budget = Budget { flips: 1000, fair_bits: Int.max_value() }
+  sim.bytes_allocated(() => batch.resume(edit budget, request => draw(edit rng, request)))
 }
 
 type Place = Int where 0 <= it < 500
@@ -131,8 +140,8 @@ test "so is one whose weights are nearly all too small to survive rounding" (pla
     rounded[place].0 = fraction(2, 5)
   }
 
-  expect bytes_to_toss(coins.sum(exact, fraction(2, 5)))
-    < 2 * bytes_to_toss(coins.sum(rounded, fraction(2, 5)))
+  expect bytes_for_flips(coins.sum(exact, fraction(2, 5)))
+    < 2 * bytes_for_flips(coins.sum(rounded, fraction(2, 5)))
 }
 
 // The places where a coin can be given a fraction.

@@ -399,6 +399,16 @@ proof fn sums_join(xs: [Rational], ys: [Rational]) {
   }
 }
 
+pub proof fn a_term_joins_either_sum(xs: [Rational], ys: [Rational], term: Rational) {
+  spec total = sum(xs).plus(sum(ys)).plus(term)
+
+  claim sum(xs + [term]).plus(sum(ys)) == total and sum(xs).plus(sum(ys + [term])) == total
+
+  (a, b, c) = (written(sum(xs)), written(sum(ys)), written(term))
+  same_value(a.plus(c).plus(b), a.plus(b).plus(c))
+  same_value(a.plus(b.plus(c)), a.plus(b).plus(c))
+}
+
 pub proof fn sum_by_halves(xs: [Rational]) {
   claim sum(xs) == sum(xs[..xs.size / 2]).plus(sum(xs[xs.size / 2..]))
   claim if xs is [only] { sum(xs) == only }
