@@ -258,6 +258,7 @@ Where the proof of the odds stops:
 - That `total_flips` adds up the sources' flips.
 - How the memory for a mixture or a sum, and the work of judging a polynomial, grow with their size,
   and that a tiny margin or a huge weight is quick to describe.
-- That long numbers, and a sum's many tiny weights, add little to the work of a toss.
+- That long numbers, and a sum's many tiny weights, add little to the work of a toss. bench/main.stet
+  times sums and products of up to 100,000 parts.
 - That a batch's memory doesn't grow with its tosses, and that a huge batch of a plain 0 or 1 is quick.
 - That fractions are in lowest terms, so that `==` compares their values.
