@@ -1,7 +1,9 @@
 # Notes
 
 ## Open questions about the spec
-None.
+1. Does "five times as long as its rounded twin" cover weights that total just over 1, and at most 1
+   once they're rounded? I took it that it doesn't. The twin then needs no promise and takes one flip,
+   while the exact sum relies on its promise, and takes up to 10W/m.
 
 ## Rules that must always hold
 1. If my promises are true, my coin lands heads with exactly the chance that I described, however

@@ -71,8 +71,19 @@ promise. So is 4p(1 - p), which no method can toss. The closer one comes to 0 or
 takes: 3.99p(1 - p) needs up to 399. One whose degree would have to be raised past `max_degree`, which
 is 10,000 unless you pass another, is refused.
 
-The time to judge a polynomial grows with the cube of its length, so thousands of terms take seconds.
-One that touches 0 or 1 on the way, or all but does, can take that long with just 200.
+**A long polynomial can take minutes to judge.** The time grows at least with the cube of its length,
+and 6,000 coefficients of 1/6000 took 138 s. One that touches 0 or 1 on the way, or all but does, is
+slow much sooner: one of 200 terms took 50 s.
+
+**A polynomial can take a flip for nearly every term.** 200 coefficients of 1/200 take 199 flips a
+toss. If your coefficients aren't negative and add up to 1, a mixture of powers has the same chance,
+and each power stops at its first tails. At p = 3/10, this one takes about 1.4 flips:
+
+```stet
+coin = coins.mixture(List.filled_by(200, k => (fraction(1, 200), rain.power(k))))
+```
+
+If they add up to less than 1, give the rest of the weight to the constant 0.
 
 ## Promising a margin
 No method can make 2p, p + q, p - q or p / q for every p and q. These calls do, once you promise that
@@ -96,8 +107,13 @@ rain_if_cloud = rain.divided_by(cloud, margin: fraction(1, 2))
 
 **A false promise gives wrong odds, and nothing will tell you.** No number of flips can detect one.
 If rain's chance is really 1/2, `twice` lands heads about 96 times in 100, where 2p is 1. The odds
-are then unspecified, and so is the speed. But the coin still lands if its parts do, and never
-crashes, and budgets, pauses and costs work as they always do.
+are then unspecified, and so is the speed. But the coin never crashes, and budgets, pauses and costs
+work as they always do.
+
+**A false promise can look like a hang, so give a budget to a coin whose promise you doubt.** It lands
+in the end if its parts do, but that may be longer than you can wait. Let d be p - q with the margin
+1/100, where p is really 3/10 and q is 1/2. One toss of d against d hadn't landed after 30 s. `toss`
+has no budget, so use `resume`.
 
 **To choose a margin,** take the worst chances that you can't rule out, and work out the room that
 they leave, as the example does. Use the largest margin that you're sure of.

@@ -370,7 +370,7 @@ pub fn Coin.multiple(self, factor: Fraction, margin: Fraction) -> Coin fails Ref
 }
 
 // The sum of each weight times its coin's chance. The caller promises that this is at most 1 - m,
-// where m is the margin. If that's false, the coin still lands, but its odds are unspecified.
+// where m is the margin. If that's false, its odds are unspecified, and so is its time to land.
 //
 // It takes at most 10W/m tosses of the coins on average, where W totals the weights of those that
 // aren't plainly 0. If W is at most 1, it takes one toss at most, and is exact for any chances.

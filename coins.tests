@@ -1,5 +1,6 @@
 import sim
 import ./bounds { has_chance }
+import ./solve { measure }
 
 // For has_chance, these two land heads 3 and 8 times in 10.
 fn p() -> Coin { source("p") }
@@ -221,6 +222,15 @@ test "polynomials in powers of p have exactly their chances" {
   expect has_chance(p().polynomial(all_over(10, [0, 39, -39])), fraction(819, 1000))
   expect has_chance(q().polynomial(all_over(10, [3, -10, 10])), fraction(14, 100))
   expect has_chance(p().polynomial(all_over(1, [1, 0])), fraction(1))
+}
+
+test "a long polynomial takes the flips that README.md says, and its mixture of powers far fewer" {
+  set_time_limit(120s)
+  long = p().polynomial(List.filled(200, fraction(1, 200)))
+  expect long.toss(_ => false).cost.total_flips() == 199
+  powers = mixture(List.filled_by(200, k => (fraction(1, 200), p().power(k))))
+  found = measure(powers, _ => 0.3, width: 1e-6)
+  expect (found.flips - 1.4).abs() < 0.05 and (found.low - 1.0 / 140.0).abs() < 1e-6
 }
 
 test "a polynomial that needs too high a degree says so" {
