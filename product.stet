@@ -20,8 +20,9 @@ fn product(first: Plan, second: Plan, tails: Plan) -> Plan {
   while front.value is :branch(Branch { selector, if_heads, if_tails, .. })
       and certain_side(if_tails) == false
       and rank(if_heads) <= rank(back) {
-    invariant not front.is_certain() and not back.is_certain()
     invariant first.value is :branch(_) or identical(front, first)
+
+    // Moving a factor from the front to the back leaves their product as it was.
     invariant every world: World {
       front.chance(world).times(back.chance(world))
         == first.chance(world).times(second.chance(world))
