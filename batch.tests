@@ -41,6 +41,14 @@ test "a batch's last toss can land on the last of its budget" {
   expect budget == Budget { flips: 0, fair_bits: 0 }
 }
 
+test "what's left of a run's budget can go to a batch" {
+  var run = pq().start(), batch = pq().start_batch(2), budget = Budget { flips: 5, fair_bits: 0 }
+  expect run.resume(edit budget, _ => true) is :landed(_)
+  batch.resume(edit budget, _ => true)
+  expect batch.counts() == (1, 0, 1) and batch.cost() == flips([("p", 2), ("q", 1)])
+  expect budget == Budget { flips: 0, fair_bits: 0 }
+}
+
 test "a batch that's out of budget reports what has landed, and goes on with more" {
   var batch = p().start_batch(10), budget = Budget { flips: 4, fair_bits: 0 }
   batch.play(edit budget, "pH pH pT pH")

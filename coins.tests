@@ -240,6 +240,12 @@ test "a polynomial that needs too high a degree says so" {
   expect p().polynomial([]) fails :no_coefficients
 }
 
+test "max_degree only limits how far a polynomial's degree is raised" {
+  expect has_chance(p().polynomial(all_over(1, [0, 0, 0, 1]), max_degree: 1), fraction(27, 1000))
+  expect p().polynomial(all_over(1, [0, 3, -3]), max_degree: 2) fails Refusal(refusal)
+    and "{refusal}" == "this polynomial needs more tosses than max_degree, which is 2"
+}
+
 test "a polynomial that leaves 0 to 1 is refused, however slightly it does" {
   scale = 10.pow(18)
   expect p().polynomial(all_over(1, [0, 2])) fails :leaves_range

@@ -309,6 +309,8 @@ test "a coin that just hands on a constant is judged as that constant" {
     c.times(constant(1)),
     c.times(p().power(0)),
     c.minus(constant(0), margin),
+    c.choose(constant(1), constant(0)),
+    sum([(fraction(1), c)], margin),
     coins.product([c]).power(1),
   )
 
@@ -319,6 +321,12 @@ test "so it is in a difference or a quotient" {
   (tenth, margin) = (coins.product([constant(1, 10)]), fraction(1, 5))
   expect tenth.minus(q(), margin) fails :false_promise
   expect p().divided_by(tenth, margin) fails :false_promise
+}
+
+test "a coin that has to toss its constant isn't judged as that constant" {
+  c = constant(3, 4)
+  expect twice(c.complement().complement()) succeeds
+  expect twice(c.polynomial([fraction(0), fraction(1)])) succeeds
 }
 
 test "a product of one coin is accepted wherever that coin is" {

@@ -32,6 +32,27 @@ test "a draw that wasn't asked for is refused, and isn't counted" {
   expect run.status() is :landed(Outcome { is_heads: true, .. }) and run.cost.flips_of("rain") == 1
 }
 
+test "a run that refuses a draw says which one" {
+  var run = source("p").start()
+  expect run.answer(:fair_bit, true) fails bit and "{bit}" == "the run didn't ask for a fair bit"
+  expect run.answer(:flip("q"), true) fails flip
+    and "{flip}" == "the run didn't ask for a flip of q"
+}
+
+test "a copy of a run goes its own way" {
+  var first = source("p").times(source("q")).start()
+  first.answer(:flip("p"), true)
+  var second = copy first
+  cost = Cost { flips: Map.of_pairs([("p", 1), ("q", 1)]) }
+
+  first.answer(:flip("q"), true)
+  expect first.status() == :landed(Outcome { is_heads: true, cost })
+  expect second.status() == :needs(:flip("q"))
+
+  second.answer(:flip("q"), false)
+  expect second.status() == :landed(Outcome { is_heads: false, cost })
+}
+
 // It needs two flips, a fair bit and another flip, if the flips are heads and the bit is false.
 fn four_draws() -> Coin {
   product([source("a"), source("b"), constant(fraction(1, 2)), source("a")])

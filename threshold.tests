@@ -1,4 +1,5 @@
 import random
+import ./coins { Cost, Fraction, Outcome }
 
 fn two_to(n: Size) -> Nat { Nat.from_u64(1).shl(n) }
 
@@ -30,4 +31,11 @@ test "so does one whose digits end, or all but end, before or after those" {
   heads = total.shr(places)
   other = each(heads, heads.add(two_to(0)), total.checked_sub(heads) else panic("it's a part"))
   expect_same_bits(each(Chance.from_odds(heads, other), Chance.from_odds(other, heads)))
+}
+
+test "the constant 1/2^300 is settled by its 300th fair bit, if those before it are false" {
+  last_bit = each(false, true)
+  var run = coins.constant(Fraction.of(two_to(0).to_integer(), two_to(300).to_integer())).start()
+  for bit in List.filled(299, false) + [last_bit] { run.answer(:fair_bit, bit) }
+  expect run.status() == :landed(Outcome { is_heads: not last_bit, cost: Cost { fair_bits: 300 } })
 }
