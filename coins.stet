@@ -11,10 +11,11 @@ import ./chance { Chance }
 import ./formula
 import ./fraction as fractions { values_of }
 import ./machine { Machine }
-import ./plan as plans { Plan, Share }
+import ./plan as plans { Plan }
 import ./polynomial { Polynomial }
 import ./rational { has_room, mix, ratio }
 import ./run as runs
+import ./sum as sums { Term }
 
 pub type Fraction = fractions.Fraction
 pub type ZeroDenominator = fractions.ZeroDenominator
@@ -187,13 +188,13 @@ pub fn mixture(parts: [(Fraction, Coin)]) -> Coin fails Refusal {
     every world: World { result.chance(world) == weighted_sum(parts, world) }
   }
 
-  shares = parts.map(((weight, coin)) => Share { weight, plan: coin.plan })
-  for share in shares { _ = to_chance(share.weight) }
-  whole = plans.pool(shares)
+  terms = parts.map(((weight, coin)) => Term { weight, plan: coin.plan })
+  for term in terms { _ = to_chance(term.weight) }
+  whole = sums.pool(terms)
   proof {
-    prove plans.weights(shares) == parts.map(part => part.0.value())
+    prove sums.weights(terms) == parts.map(part => part.0.value())
     prove every world: World {
-      plans.weighted(shares, world) == parts.map(part => part.0.value().times(part.1.chance(world)))
+      sums.weighted(terms, world) == parts.map(part => part.0.value().times(part.1.chance(world)))
     }
 
     rational.ends_of_ratio(whole.weight.numerator.value(), whole.weight.denominator.value())
@@ -392,19 +393,19 @@ pub fn sum(parts: [(Fraction, Coin)], margin: Fraction) -> Coin fails Refusal {
 
   check_margin(margin)
   for part in parts { _ = nonnegative_numerator(part.0) }
-  shares = parts.map(((weight, coin)) => Share { weight, plan: coin.plan })
+  terms = parts.map(((weight, coin)) => Term { weight, plan: coin.plan })
   lowest = parts.map(((weight, coin)) => weight.times(coin.lowest()))
   proof {
     prove values_of(lowest) == parts.map(part => part.0.value().times(part.1.lowest_chance()))
-    prove plans.counted_weights(shares)
+    prove sums.counted_weights(terms)
       == parts.map(part => if part.1.is_plainly(false) { rational.zero() } else { part.0.value() })
     prove every world: World {
-      plans.weighted(shares, world) == parts.map(part => part.0.value().times(part.1.chance(world)))
+      sums.weighted(terms, world) == parts.map(part => part.0.value().times(part.1.chance(world)))
     }
   }
 
   check_room(fractions.sum(lowest), margin, fractions.one())
-  Coin { plan: plans.sum(shares, margin) }
+  Coin { plan: sums.sum(terms, margin) }
 }
 
 // p - q. The caller promises that this is at least m, the margin. It takes at most 20/m tosses of
@@ -430,7 +431,7 @@ pub fn Coin.minus(self, other: Coin, margin: Fraction) -> Coin fails Refusal {
 
   check_margin(margin)
   check_room(other.lowest(), margin, @highest())
-  Coin { plan: plans.difference(@plan, other.plan, margin) }
+  Coin { plan: sums.difference(@plan, other.plan, margin) }
 }
 
 // p / q. The caller promises that q - p is at least m, the margin. It takes at most 21/(mq) tosses

@@ -17,47 +17,6 @@ proof fn repeats_decide(rows: [Row], p: Rational, heads: Int, left: Int, world: 
   }
 }
 
-proof fn parting_keeps_the_weights(shares: [Share]) {
-  decreases shares.size
-  claim rational.sum(weights(shares))
-    == rational.sum(weights(others_of(shares))).plus(rational.sum(weights(tiny_of(shares))))
-
-  if shares.last() is some(last) {
-    rest = shares[..shares.size - 1]
-    parting_keeps_the_weights(rest)
-    rational.a_term_joins_either_sum(
-      weights(others_of(rest)),
-      weights(tiny_of(rest)),
-      last.weight.value(),
-    )
-  } else {
-    rational.plus_zero(rational.zero())
-  }
-}
-
-proof fn parting_keeps_the_sums(shares: [Share], world: World) {
-  decreases shares.size
-  claim rational.sum(weighted(shares, world))
-    == rational.sum(weighted(others_of(shares), world))
-      .plus(rational.sum(weighted(tiny_of(shares), world)))
-
-  if shares.last() is some(last) {
-    rest = shares[..shares.size - 1]
-    parting_keeps_the_sums(rest, world)
-    rational.a_term_joins_either_sum(
-      weighted(others_of(rest), world),
-      weighted(tiny_of(rest), world),
-      last.weighted(world),
-    )
-  } else {
-    rational.plus_zero(rational.zero())
-  }
-}
-
-spec fn tiny_of(shares: [Share]) -> [Share] { shares.filter(share => share.is_tiny()) }
-
-spec fn others_of(shares: [Share]) -> [Share] { shares.filter(share => not share.is_tiny()) }
-
 pub proof fn exp_of_zero(world: World) {
   claim world.exp_minus(rational.zero()) == rational.one()
 
