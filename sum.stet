@@ -131,13 +131,21 @@ fn pool_tiny_apart(terms: [Term]) -> Term {
   pool_two(pool(terms.filter(term => not term.is_tiny())), pool(tiny))
 }
 
-// Whether the weight is below about 2^-32.
+// A weight is tiny if it's below about 2^-32. Even a million of those total less than 1/4000, so a
+// toss hardly ever picks one. Any size gives exact odds, but another would change the draws.
+const tiny_places = 32
+
 fn Term.is_tiny(self) -> Bool {
-  @weight.denominator.magnitude.bit_length() - @weight.numerator.magnitude.bit_length() > 32
+  places = @weight.denominator.magnitude.bit_length() - @weight.numerator.magnitude.bit_length()
+  places > tiny_places
 }
 
-// A walk works with its factor at every step, so a long weight w is raised to the next 1024th, v.
-// The plan is then only tossed with the chance w/v, which takes back exactly what that adds.
+// A walk's factor is above 1, so raising it to the next 1024th adds less than 0.1% to it, and
+// leaves its numbers short. Any denominator gives exact odds, but another would change the draws.
+const short_denominator = 1024
+
+// A walk works with its factor at every step, so a long weight w is raised to a short one, v. The
+// plan is then only tossed with the chance w/v, which takes back exactly what that adds.
 fn Term.with_short_weight(self) -> Term {
   proved require @weight.numerator.value() > 0
   claim result.weight.numerator.value() > 0
@@ -145,7 +153,7 @@ fn Term.with_short_weight(self) -> Term {
 
   (numerator, denominator) = (@weight.numerator.magnitude, @weight.denominator.magnitude)
   if not threshold.is_long(denominator) { return self }
-  scale = Nat.from_u64(1024)
+  scale = Nat.from_u64(short_denominator)
   scaled = numerator.mul(scale)
   split = scaled.div_rem(denominator) else panic("a denominator isn't 0")
   raised = split.quotient.add(Nat.from_u64(1))
@@ -158,7 +166,7 @@ fn Term.with_short_weight(self) -> Term {
       numerator.value(),
       denominator.value(),
       split.quotient.value() + 1,
-      1024,
+      short_denominator,
     )
     rational.times_regroups(weight.value(), kept.value(), @plan.chance(world))
   }
