@@ -1,9 +1,10 @@
-// The few kinds of step that every coin is built from.
+// The few kinds of step that every coin is built from. Each kind's type is followed by the
+// functions that make it, and the two largest have files of their own, count.stet and walk.stet.
 //
 // Plans are only made by the functions here, which replace any that needs no randomness with
 // `certain`. So every other plan draws at least once, and a budget of draws can always stop a run.
 
-part product, walk, proofs/plan, proofs/walk
+part count, product, walk, proofs/count, proofs/plan, proofs/walk
 
 import big { Nat }
 import ./chance { Chance }
@@ -56,111 +57,6 @@ pub spec fn Step.has_odds(self, x: Rational, y: Rational, world: World) -> Bool 
     or (x == rational.zero() and y == rational.zero() and @is_always(true))
 }
 
-// A constant's chance. For any other plan, it's the end of the range that's on this side.
-pub spec fn Step.bound(self, side: Bool) -> Rational {
-  match self {
-    :certain(only) => certainty(only)
-    :known(known) => known.chance.value()
-    else => certainty(side)
-  }
-}
-
-pub type Known { pub readonly chance: Threshold }
-  claim @chance.certain_side() is none
-
-pub type Branch {
-  pub readonly selector: Plan,
-  pub readonly if_heads: Plan,
-  pub readonly if_tails: Plan,
-
-  // This is 0 unless the branch is a product, and only decides how its factors are grouped.
-  rank: Int = 0,
-}
-  claim not @selector.is_certain()
-  claim every side: Bool {
-    not (@if_heads.is_always(side) and @if_tails.is_always(side))
-  }
-
-  // It never just hands its selector on.
-  claim not (@if_heads.is_always(true) and @if_tails.is_always(false))
-
-pub type Series { pub readonly part: Plan }
-  claim @part.value is not :certain(false)
-
-// Each round tosses `pick`, and then the plan for the side that it showed. If that lands heads, the
-// race lands on the picked side, and otherwise it starts again. So if the three have the chances w,
-// p and q, the odds of heads are wp to (1 - w)q.
-pub type Race { pub readonly pick: Plan, pub readonly if_heads: Plan, pub readonly if_tails: Plan }
-  // Every round draws, so even a race that never ends runs out of budget.
-  claim not @pick.is_certain()
-
-  // Either side can win.
-  claim not @if_heads.is_always(false) and not @if_tails.is_always(false)
-
-pub spec fn Race.chance(self, world: World) -> Rational {
-  claim result.is_chance()
-
-  formula.race(@pick.chance(world), @if_heads.chance(world), @if_tails.chance(world))
-}
-
-pub fn Race.entrant(self, side: Bool) -> Plan {
-  if side { @if_heads } else { @if_tails }
-}
-
-// Tosses `part` once for each row but the first, and then goes on to the row for the number of
-// heads.
-pub type Count { pub readonly part: Plan, rows: Frozen<List<Row>> }
-  claim not @part.is_certain()
-  claim @rows.value.size >= 2 and has_true_repeats(@rows.value)
-  claim every side: Bool {
-    any row in @rows.value { not row.plan.is_always(side) }
-  }
-
-pub spec fn Count.chances(self, world: World) -> [Rational] {
-  claim every value in result { value.is_chance() }
-
-  @rows.value.map(row => row.plan.chance(world))
-}
-
-// The chance of heads that's left once some of the tosses have landed.
-pub spec fn Count.chance_after(self, heads: Int, tails: Int, world: World) -> Rational {
-  formula.average(@chances(world), @part.chance(world), heads, @rows.value.size - 1 - heads - tails)
-}
-
-// `repeats` is how many of the rows that come straight after this one are the same as it.
-pub data Row { plan: Plan, repeats: Int }
-
-spec fn has_true_repeats(rows: [Row]) -> Bool {
-  every k, row in rows {
-    row.repeats == 0
-      or (row.repeats > 0
-        and k + 1 < rows.size
-        and rows[k + 1].repeats == row.repeats - 1
-        and identical(rows[k + 1].plan, row.plan))
-  }
-}
-
-// Returns the plan to go on to, if it's the same however the remaining tosses land.
-pub fn Count.decided(self, heads: Int, tails: Int) -> Plan? {
-  claim if result is some(plan) {
-    every world: World { plan.chance(world) == @chance_after(heads, tails, world) }
-  } by {
-    repeats_decide(
-      @rows.value,
-      @part.chance(world),
-      heads,
-      @rows.value.size - 1 - heads - tails,
-      world,
-    )
-  }
-
-  claim if result is none { heads + tails < @rows.value.size - 1 }
-
-  tosses_left = @rows.value.size - 1 - heads - tails
-  row = @rows.value[heads]
-  if row.repeats >= tosses_left { row.plan } else { none }
-}
-
 pub fn certain(is_heads: Bool) -> Plan {
   claim every world: World { result.chance(world) == certainty(is_heads) }
 
@@ -182,6 +78,9 @@ pub fn source(name: Str) -> Plan {
   Frozen.of(Step.source(name))
 }
 
+pub type Known { pub readonly chance: Threshold }
+  claim @chance.certain_side() is none
+
 pub fn known(chance: Chance) -> Plan {
   claim every world: World { result.chance(world) == chance.value() }
 
@@ -189,7 +88,50 @@ pub fn known(chance: Chance) -> Plan {
   Frozen.of(Step.known(Known { chance: Threshold.new(chance) }))
 }
 
-// Tosses the selector, and then lands as one of the other two does.
+// A constant's chance. For any other plan, it's the end of the range that's on this side.
+pub spec fn Step.bound(self, side: Bool) -> Rational {
+  match self {
+    :certain(only) => certainty(only)
+    :known(known) => known.chance.value()
+    else => certainty(side)
+  }
+}
+
+// Returns the chance of a plan that's a constant.
+pub fn constant_chance(plan: Plan) -> Fraction? {
+  claim every side: Bool {
+    plan.bound(side) == if result is some(chance) { chance.value() } else { certainty(side) }
+  }
+
+  match plan.value {
+    :certain(side) => if side { fractions.one() } else { fractions.zero() }
+    :known(known) => {
+      chance = known.chance.to_chance()
+      fractions.reduced(chance.heads.to_integer(), chance.total.to_integer())
+    }
+    else => none
+  }
+}
+
+pub type Branch {
+  pub readonly selector: Plan,
+  pub readonly if_heads: Plan,
+  pub readonly if_tails: Plan,
+
+  // This is 0 unless the branch is a product, and only decides how its factors are grouped.
+  rank: Int = 0,
+}
+  claim not @selector.is_certain()
+  claim every side: Bool {
+    not (@if_heads.is_always(side) and @if_tails.is_always(side))
+  }
+
+  // It never just hands its selector on.
+  claim not (@if_heads.is_always(true) and @if_tails.is_always(false))
+
+// Tosses the selector, and then lands as one of the other two does. If that needs no choice, the
+// result is just one of the three. If `if_tails` is certain to land tails, the branch is a product,
+// and product.stet regroups its factors, so the result may have another selector than this one.
 pub fn branch(selector: Plan, if_heads: Plan, if_tails: Plan) -> Plan {
   claim every world: World {
     result.chance(world)
@@ -252,20 +194,20 @@ pub fn power(plan: Plan, count: Nat) -> Plan {
   result
 }
 
-// Returns the chance of a plan that's a constant.
-pub fn constant_chance(plan: Plan) -> Fraction? {
-  claim every side: Bool {
-    plan.bound(side) == if result is some(chance) { chance.value() } else { certainty(side) }
-  }
+// Each round tosses `pick`, and then the plan for the side that it showed. If that lands heads, the
+// race lands on the picked side, and otherwise it starts again. So if the three have the chances w,
+// p and q, the odds of heads are wp to (1 - w)q.
+pub type Race { pub readonly pick: Plan, pub readonly if_heads: Plan, pub readonly if_tails: Plan }
+  // Every round draws, so even a race that never ends runs out of budget.
+  claim not @pick.is_certain()
 
-  match plan.value {
-    :certain(side) => if side { fractions.one() } else { fractions.zero() }
-    :known(known) => {
-      chance = known.chance.to_chance()
-      fractions.reduced(chance.heads.to_integer(), chance.total.to_integer())
-    }
-    else => none
-  }
+  // Either side can win.
+  claim not @if_heads.is_always(false) and not @if_tails.is_always(false)
+
+pub spec fn Race.chance(self, world: World) -> Rational {
+  claim result.is_chance()
+
+  formula.race(@pick.chance(world), @if_heads.chance(world), @if_tails.chance(world))
 }
 
 // Returns none if neither side can win. A race that only one side can win isn't run.
@@ -298,6 +240,13 @@ pub fn race(pick: Plan, if_heads: Plan, if_tails: Plan) -> Plan? {
   }
 }
 
+pub fn Race.entrant(self, side: Bool) -> Plan {
+  if side { @if_heads } else { @if_tails }
+}
+
+pub type Series { pub readonly part: Plan }
+  claim @part.value is not :certain(false)
+
 // Lands heads with chance exp(-p), by von Neumann's method. Trial k succeeds with chance p/k, so
 // the first n all do with chance p^n / n!. The series lands heads if the first to fail is an odd
 // one, which has the chance 1 - p + p^2/2! - p^3/3! + ...
@@ -326,57 +275,4 @@ pub fn trial(plan: Plan, k: u64) -> Plan {
   }
 
   both(known(Chance.out_of(Nat.from_u64(1), Nat.from_u64(k))), plan)
-}
-
-// Lands heads with `chances[k]` if k tosses of the part do, out of one fewer than there are
-// chances.
-pub fn count(part: Plan, chances: [Chance]) -> Plan {
-  require chances.size > 0
-  spec values = chances.map(chance => chance.value())
-  claim every world: World {
-    result.chance(world) == formula.bernstein(values, part.chance(world))
-  }
-
-  last = chances.size - 1
-  if certain_side(part) is some(side) {
-    proof average_of_certain_tosses(values, side, 0, last)
-    return known(chances[if side { last } else { 0 }])
-  }
-
-  var rows = chances.map(chance => Row { plan: known(chance), repeats: 0 })
-  for k in reverse 0..last {
-    invariant has_true_repeats(rows)
-    invariant every j in 0..k { rows[j].repeats == 0 }
-    invariant every side: Bool {
-      if every j in k..=last { rows[j].plan.is_always(side) } { rows[k].repeats == last - k }
-    }
-
-    if rows[k].plan == rows[k + 1].plan { rows[k].repeats = rows[k + 1].repeats + 1 }
-  }
-
-  prove every world: World { rows.map(row => row.plan.chance(world)) == values }
-  if rows[0].repeats == last {
-    prove every world: World { values[0] == formula.bernstein(values, part.chance(world)) } by {
-      repeats_decide(rows, part.chance(world), 0, last, world)
-    }
-
-    return rows[0].plan
-  }
-
-  count_of_rows(part, rows)
-}
-
-// This is apart from `count` because the two together take a long search to prove.
-fn count_of_rows(part: Plan, take rows: List<Row>) -> Plan {
-  proved require not part.is_certain() and rows.size >= 2 and has_true_repeats(rows)
-  proved require every side: Bool {
-    any row in rows { not row.plan.is_always(side) }
-  }
-
-  claim every world: World {
-    result.chance(world)
-      == formula.bernstein((old rows).map(row => row.plan.chance(world)), part.chance(world))
-  }
-
-  Frozen.of(Step.count(Count { part, rows: Frozen.of(rows) }))
 }
