@@ -34,7 +34,7 @@ type Move = toss(Plan) | report(Bool)
 
 pub type Machine { pub readonly position: Position, frames: List<Frame> }
   // It never asks for a fair bit for a chance that's already settled.
-  claim if @position is :comparing(chance) { chance.certain_side() is none }
+  claim if @position is :comparing(threshold) { threshold.certain_side() is none }
 
 // The chance that the machine will land heads.
 pub spec fn Machine.chance(self, world: World) -> Rational { chance_at(@frames, @position, world) }
@@ -46,7 +46,11 @@ pub spec fn Position.chance_of_draw(self, world: World) -> Rational {
 
 // The chance that's left once that draw is known.
 pub spec fn Machine.chance_after(self, draw: Bool, world: World) -> Rational {
-  left = if @position is :comparing(chance) { chance.value_after(draw) } else { certainty(draw) }
+  left = if @position is :comparing(threshold) {
+    threshold.value_after(draw)
+  } else {
+    certainty(draw)
+  }
 
   through(@frames, left, world)
 }
@@ -65,8 +69,8 @@ pub fn Machine.feed(edit self, draw: Bool) {
 
   @position = match @position {
     :flipping(_) => advance(edit @frames, :report(draw))
-    :comparing(chance) => {
-      left = chance.after_bit(draw)
+    :comparing(threshold) => {
+      left = threshold.after_bit(draw)
       match left.certain_side() {
         some(side) => advance(edit @frames, :report(side))
         none => :comparing(left)
@@ -113,7 +117,7 @@ fn advance(edit frames: List<Frame>, take first: Move) -> Position {
       :toss(plan) => match plan.value {
         :certain(side) => :report(side)
         :source(name) => return :flipping(name)
-        :known(Known { chance }) => return :comparing(chance)
+        :known(Known { threshold }) => return :comparing(threshold)
         :branch(Branch { selector, if_heads, if_tails, .. }) =>
           call(edit frames, selector, :branching(if_heads, if_tails))
         :race(race) => call(edit frames, race.pick, :picking(race))

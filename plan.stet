@@ -40,7 +40,7 @@ pub spec fn Step.chance(self, world: World) -> Rational {
   match self {
     :certain(side) => certainty(side)
     :source(name) => world.chance_of(name)
-    :known(known) => known.chance.value()
+    :known(known) => known.threshold.value()
     :branch(Branch { selector, if_heads, if_tails, .. }) =>
       mix(selector.chance(world), if_heads.chance(world), if_tails.chance(world))
     :race(race) => race.chance(world)
@@ -78,21 +78,22 @@ pub fn source(name: Str) -> Plan {
   Frozen.of(Step.source(name))
 }
 
-pub type Known { pub readonly chance: Threshold }
-  claim @chance.certain_side() is none
+// Compares fair bits with a known chance until they settle it.
+pub type Known { pub readonly threshold: Threshold }
+  claim @threshold.certain_side() is none
 
 pub fn known(chance: Chance) -> Plan {
   claim every world: World { result.chance(world) == chance.value() }
 
   if chance.certain_side() is some(side) { return certain(side) }
-  Frozen.of(Step.known(Known { chance: Threshold.new(chance) }))
+  Frozen.of(Step.known(Known { threshold: Threshold.new(chance) }))
 }
 
 // A constant's chance. For any other plan, it's the end of the range that's on this side.
 pub spec fn Step.bound(self, side: Bool) -> Rational {
   match self {
     :certain(only) => certainty(only)
-    :known(known) => known.chance.value()
+    :known(known) => known.threshold.value()
     else => certainty(side)
   }
 }
@@ -106,7 +107,7 @@ pub fn constant_chance(plan: Plan) -> Fraction? {
   match plan.value {
     :certain(side) => if side { fractions.one() } else { fractions.zero() }
     :known(known) => {
-      chance = known.chance.to_chance()
+      chance = known.threshold.to_chance()
       fractions.reduced(chance.heads.to_integer(), chance.total.to_integer())
     }
     else => none

@@ -110,12 +110,12 @@ pub data Measure { low: F64, high: F64, flips: F64 }
 // The machine once its flip, or the known chance that it's drawing bits for, has landed.
 fn after_landing(machine: Machine, side: Bool) -> Machine {
   var after = copy machine
-  :comparing(chance) = machine.position else {
+  :comparing(threshold) = machine.position else {
     after.feed(side)
     return after
   }
 
-  var left = chance
+  var left = threshold
   while left.certain_side() is none {
     left = left.after_bit(not side)
     after.feed(not side)

@@ -50,7 +50,7 @@ spec fn through(frames: [Frame], x: Rational, world: World) -> Rational {
 spec fn chance_at(frames: [Frame], position: Position, world: World) -> Rational {
   match position {
     :flipping(name) => through(frames, world.chance_of(name), world)
-    :comparing(chance) => through(frames, chance.value(), world)
+    :comparing(threshold) => through(frames, threshold.value(), world)
     :landed(side) => certainty(side)
   }
 }
@@ -113,7 +113,7 @@ spec fn starts_well(plan: Plan, world: World) -> Bool {
   match plan.value {
     :certain(side) => chance == certainty(side)
     :source(name) => chance == world.chance_of(name)
-    :known(known) => chance == known.chance.value()
+    :known(known) => chance == known.threshold.value()
     :branch(Branch { selector, if_heads, if_tails, .. }) =>
       chance == Frame.branching(if_heads, if_tails).mixed(selector.chance(world), world)
     :race(race) => chance == Frame.picking(race).mixed(race.pick.chance(world), world)
@@ -159,13 +159,13 @@ pub proof fn a_draw_keeps_the_chance(machine: Machine, world: World) {
     machine.chance_after(false, world),
   )
 
-  if machine.position is :comparing(chance) {
-    chances.a_fair_bit_keeps_the_value(chance.heads(), chance.total())
+  if machine.position is :comparing(threshold) {
+    chances.a_fair_bit_keeps_the_value(threshold.heads(), threshold.total())
     through_a_mix(
       machine.frames,
       ratio(1, 2),
-      chance.value_after(true),
-      chance.value_after(false),
+      threshold.value_after(true),
+      threshold.value_after(false),
       world,
     )
   } else {

@@ -20,7 +20,7 @@ pub proof fn no_certainty_is_hidden(plan: Plan, world: World) {
   match plan.value {
     :certain(_) => {}
     :source(name) => a_source_is_uncertain(name, world)
-    :known(Known { chance }) => rational.ends_of_ratio(chance.heads(), chance.total())
+    :known(Known { threshold }) => rational.ends_of_ratio(threshold.heads(), threshold.total())
     :branch(Branch { selector, if_heads, if_tails, .. }) => {
       no_certainty_is_hidden(selector, world)
       no_certainty_is_hidden(if_heads, world)
