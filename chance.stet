@@ -1,4 +1,4 @@
-// A known chance, and how fair bits settle it.
+// A known chance, and how fair bits settle it. A plan and a run hold one as a Threshold.
 
 import big { Integer, Nat }
 import ./fraction { Fraction }
@@ -60,6 +60,7 @@ pub fn Chance.certain_side(self) -> Bool? {
 // part of that half that's below the chance.
 pub fn Chance.after_bit(self, bit: Bool) -> Chance {
   claim result.value() == value_after(@heads.value(), @total.value(), bit)
+  claim result.total.value() == @total.value()
 
   doubled = @heads.add(@heads)
   heads = match doubled.checked_sub(@total) {
@@ -70,23 +71,15 @@ pub fn Chance.after_bit(self, bit: Bool) -> Chance {
   Chance { heads, total: @total }
 }
 
-// The two values of a bit leave chances whose average is exactly the chance before it.
-pub proof fn a_fair_bit_keeps_the_chance(chance: Chance) {
-  spec low = chance.after_bit(false)
-  spec high = chance.after_bit(true)
-
-  claim low.total.value() == chance.total.value() and high.total.value() == chance.total.value()
-  claim low.heads.value() + high.heads.value() == 2 * chance.heads.value()
-}
-
+// What a fair bit leaves of the chance heads/total. A Chance and a Threshold both keep to this.
 pub spec fn value_after(heads: Int, total: Int, bit: Bool) -> Rational {
   require total > 0
 
   ratio(if bit { max(2 * heads - total, 0) } else { min(2 * heads, total) }, total)
 }
 
-// The same rule, in the terms of the machine's proof.
-pub proof fn a_fair_bit_keeps_the_value(heads: Int, total: Int) {
+// The two values of a bit leave chances whose average is exactly the chance before it.
+pub proof fn a_fair_bit_keeps_the_chance(heads: Int, total: Int) {
   require total > 0
   claim ratio(heads, total)
     == mix(ratio(1, 2), value_after(heads, total, true), value_after(heads, total, false))
@@ -94,10 +87,4 @@ pub proof fn a_fair_bit_keeps_the_value(heads: Int, total: Int) {
   (high, low) = (max(2 * heads - total, 0), min(2 * heads, total))
   rational.mix_of_ratios(1, 2, high, total, low, total)
   rational.same_ratio(heads, total, high * total + low * total, 2 * total * total)
-}
-
-// So a known chance takes at most two bits on average, however long its numbers are.
-pub proof fn half_of_all_bits_decide(chance: Chance) {
-  claim chance.after_bit(false).certain_side() == true
-    or chance.after_bit(true).certain_side() == false
 }

@@ -97,8 +97,9 @@ pub fn Threshold.after_bit(self, bit: Bool) -> Threshold {
     rational.same_ratio(result.heads(), result.total(), left, @total())
   }
 
-  // One of the two bits always settles it.
-  claim if bit == (doubled < @total()) { result.certain_side() is not none }
+  // One of the two bits always settles it, so a run takes at most two bits on average for a known
+  // chance, however long its numbers are.
+  claim if bit == (doubled < @total()) { result.certain_side() == not bit }
 
   match self {
     :short(chance) => :short(chance.after_bit(bit))

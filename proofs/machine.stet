@@ -160,7 +160,7 @@ pub proof fn a_draw_keeps_the_chance(machine: Machine, world: World) {
   )
 
   if machine.position is :comparing(threshold) {
-    chances.a_fair_bit_keeps_the_value(threshold.heads(), threshold.total())
+    chances.a_fair_bit_keeps_the_chance(threshold.heads(), threshold.total())
     through_a_mix(
       machine.frames,
       ratio(1, 2),
