@@ -5,6 +5,8 @@
 
 pub module
 
+part refusal
+
 import big { Integer, Nat }
 import ./batch as batches
 import ./chance { Chance }
@@ -57,42 +59,6 @@ pub spec fn Coin.has_odds(self, x: Rational, y: Rational, world: World) -> Bool 
 // The chances that a promise is judged by: a constant's own, and otherwise 0 and 1.
 pub spec fn Coin.lowest_chance(self) -> Rational { @plan.bound(false) }
 pub spec fn Coin.highest_chance(self) -> Rational { @plan.bound(true) }
-
-// Why a description isn't a coin, or a batch of its tosses.
-pub type Refusal =
-  | not_a_chance(Fraction)
-  | negative_exponent(Int)
-  | weights_total(Fraction)
-  | negative(Fraction)
-  | zero_over_zero
-  | no_coefficients
-  | max_degree_exceeded(Int)
-  | leaves_range
-  | touches_certainty
-  | not_a_margin(Fraction)
-  | false_promise
-  | negative_tosses(Int)
-
-pub Refusal is Shown {
-  fn text(self) -> Text {
-    match self {
-      :not_a_chance(value) => "{value} isn't a chance, since it's outside 0 to 1"
-      :negative_exponent(exponent) => "a chance to the power {exponent} would be above 1"
-      :weights_total(total) => "a mixture's weights add up to {total}, and not to 1"
-      :negative(value) => "a weight or a rate can't be negative, and {value} is"
-      :zero_over_zero => "this ratio is always 0/0, so it would never land"
-      :no_coefficients => "a polynomial needs at least one coefficient"
-      :max_degree_exceeded(limit) =>
-        "this polynomial needs more tosses than max_degree, which is {limit}"
-      :leaves_range => "this polynomial is outside 0 to 1 for some chance of its coin"
-      :touches_certainty =>
-        "this polynomial reaches 0 or 1 while its coin is uncertain, so no method can toss it"
-      :not_a_margin(value) => "{value} isn't a margin, since it isn't strictly between 0 and 1"
-      :false_promise => "this coin's constants rule out the margin that's promised"
-      :negative_tosses(tosses) => "a number of tosses can't be negative, and {tosses} is"
-    }
-  }
-}
 
 // Returns a fraction such as 2/3, or with one argument a whole number.
 pub fn fraction(numerator: Int, denominator: Int = 1) -> Fraction fails ZeroDenominator {
@@ -189,7 +155,7 @@ pub fn mixture(parts: [(Fraction, Coin)]) -> Coin fails Refusal {
   }
 
   terms = parts.map(((weight, coin)) => Term { weight, plan: coin.plan })
-  for term in terms { _ = to_chance(term.weight) }
+  for term in terms { check_chance(term.weight) }
   whole = sums.pool(terms)
   proof {
     prove sums.weights(terms) == parts.map(part => part.0.value())
@@ -235,7 +201,8 @@ pub fn Coin.against(self, other: Coin, weight: Fraction = fractions.one()) -> Co
     )
   }
 
-  pick = Chance.from_odds(nonnegative_numerator(weight), weight.denominator.magnitude)
+  check_not_negative(weight)
+  pick = Chance.from_odds(weight.numerator.magnitude, weight.denominator.magnitude)
   race(pick: plans.known(pick), if_heads: @plan, if_tails: other.plan)
 }
 
@@ -282,8 +249,9 @@ pub fn Coin.exp_minus(self, rate: Fraction = fractions.one()) -> Coin fails Refu
     }
   }
 
+  check_not_negative(rate)
   denominator = rate.denominator.magnitude
-  split = nonnegative_numerator(rate).div_rem(denominator) else panic("a denominator isn't 0")
+  split = rate.numerator.magnitude.div_rem(denominator) else panic("a denominator isn't 0")
   rest = plans.both(plans.known(Chance.out_of(split.remainder, denominator)), @plan)
   Coin { plan: plans.both(plans.power(plans.series(@plan), split.quotient), plans.series(rest)) }
 }
@@ -392,7 +360,7 @@ pub fn sum(parts: [(Fraction, Coin)], margin: Fraction) -> Coin fails Refusal {
   }
 
   check_margin(margin)
-  for part in parts { _ = nonnegative_numerator(part.0) }
+  for part in parts { check_not_negative(part.0) }
   terms = parts.map(((weight, coin)) => Term { weight, plan: coin.plan })
   lowest = parts.map(((weight, coin)) => weight.times(coin.lowest()))
   proof {
@@ -508,39 +476,6 @@ fn race(pick: Plan, if_heads: Plan, if_tails: Plan) -> Coin fails Refusal {
 // A promise is judged as if a coin that isn't a constant could have any chance.
 fn Coin.lowest(self) -> Fraction { plans.constant_chance(@plan) else fractions.zero() }
 fn Coin.highest(self) -> Fraction { plans.constant_chance(@plan) else fractions.one() }
-
-fn check_margin(margin: Fraction) fails Refusal {
-  if margin.numerator.sign() <= 0 or margin.numerator.compare(margin.denominator) >= 0 {
-    fail :not_a_margin(margin)
-  }
-}
-
-fn check_room(low: Fraction, margin: Fraction, high: Fraction) fails Refusal {
-  if not low.plus(margin).is_at_most(high) { fail :false_promise }
-}
-
-fn to_chance(value: Fraction) -> Chance fails Refusal {
-  Chance.of(value) else fail :not_a_chance(value)
-}
-
-fn to_chances(values: [Fraction]) -> List<Chance> fails Refusal {
-  claim succeeds == every value in values { value.is_chance() }
-  claim if succeeds { result.map(chance => chance.value()) == values_of(values) }
-
-  values.map(value => to_chance(value))
-}
-
-fn nonnegative_numerator(value: Fraction) -> Nat fails Refusal {
-  if value.numerator.sign() < 0 { fail :negative(value) }
-  value.numerator.magnitude
-}
-
-fn to_count(exponent: Int) -> Nat fails Refusal {
-  claim fails == (exponent < 0)
-  claim if succeeds { result.value() == exponent }
-
-  Nat.from_u64(u64.of(exponent) else fail :negative_exponent(exponent))
-}
 
 pub spec fn product_of(factors: [Coin], world: World) -> Rational {
   first = factors.first() else return rational.one()

@@ -1,10 +1,8 @@
 // What a refusal says. When each call is refused is tested along with that call.
 
-import ./coins { constant, fraction, mixture, source, sum }
-
 // Returns the text of the refusal that describing a coin ends in.
-fn reason(describe: fn() -> coins.Coin fails coins.Refusal | coins.ZeroDenominator) -> Text {
-  _ = describe() catch coins.Refusal(refusal) { return "{refusal}" }
+fn reason(describe: fn() -> Coin fails Refusal | ZeroDenominator) -> Text {
+  _ = describe() catch Refusal(refusal) { return "{refusal}" }
   panic("it was accepted")
 }
 
