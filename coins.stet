@@ -57,8 +57,8 @@ pub spec fn Coin.has_odds(self, x: Rational, y: Rational, world: World) -> Bool 
 }
 
 // The chances that a promise is judged by: a constant's own, and otherwise 0 and 1.
-pub spec fn Coin.lowest_chance(self) -> Rational { @plan.bound(false) }
-pub spec fn Coin.highest_chance(self) -> Rational { @plan.bound(true) }
+pub spec fn Coin.lowest_chance(self) -> Rational { @plan.constant_chance() else rational.zero() }
+pub spec fn Coin.highest_chance(self) -> Rational { @plan.constant_chance() else rational.one() }
 
 // Returns a fraction such as 2/3, or with one argument a whole number.
 pub fn fraction(numerator: Int, denominator: Int = 1) -> Fraction fails ZeroDenominator {
@@ -362,7 +362,7 @@ pub fn sum(parts: [(Fraction, Coin)], margin: Fraction) -> Coin fails Refusal {
   check_margin(margin)
   for part in parts { check_not_negative(part.0) }
   terms = parts.map(((weight, coin)) => Term { weight, plan: coin.plan })
-  lowest = parts.map(((weight, coin)) => weight.times(coin.lowest()))
+  lowest = parts.map(((weight, coin)) => weight.times(coin.lowest_fraction()))
   proof {
     prove values_of(lowest) == parts.map(part => part.0.value().times(part.1.lowest_chance()))
     prove sums.counted_weights(terms)
@@ -398,7 +398,7 @@ pub fn Coin.minus(self, other: Coin, margin: Fraction) -> Coin fails Refusal {
   }
 
   check_margin(margin)
-  check_room(other.lowest(), margin, @highest())
+  check_room(other.lowest_fraction(), margin, @highest_fraction())
   Coin { plan: sums.difference(@plan, other.plan, margin) }
 }
 
@@ -422,7 +422,7 @@ pub fn Coin.divided_by(self, other: Coin, margin: Fraction) -> Coin fails Refusa
   }
 
   rest = other.minus(self, margin)
-  if @plan.value is :certain(false) or other.plan.value is :certain(true) { return self }
+  if plans.certain_side(@plan) == false or plans.certain_side(other.plan) == true { return self }
 
   // This is p / (p + (q - p)). It lands even at p = q = 0, since a walk can always land tails, and
   // so a difference heads.
@@ -473,9 +473,18 @@ fn race(pick: Plan, if_heads: Plan, if_tails: Plan) -> Coin fails Refusal {
   Coin { plan: plans.race(pick, if_heads, if_tails) else fail :zero_over_zero }
 }
 
-// A promise is judged as if a coin that isn't a constant could have any chance.
-fn Coin.lowest(self) -> Fraction { plans.constant_chance(@plan) else fractions.zero() }
-fn Coin.highest(self) -> Fraction { plans.constant_chance(@plan) else fractions.one() }
+// The fractions that the code judges a promise by.
+fn Coin.lowest_fraction(self) -> Fraction {
+  claim result.value() == @lowest_chance()
+
+  plans.constant_fraction(@plan) else fractions.zero()
+}
+
+fn Coin.highest_fraction(self) -> Fraction {
+  claim result.value() == @highest_chance()
+
+  plans.constant_fraction(@plan) else fractions.one()
+}
 
 pub spec fn product_of(factors: [Coin], world: World) -> Rational {
   first = factors.first() else return rational.one()

@@ -89,20 +89,17 @@ pub fn known(chance: Chance) -> Plan {
   Frozen.of(Step.known(Known { threshold: Threshold.new(chance) }))
 }
 
-// A constant's chance. For any other plan, it's the end of the range that's on this side.
-pub spec fn Step.bound(self, side: Bool) -> Rational {
+// Returns none for a plan that isn't a constant.
+pub spec fn Step.constant_chance(self) -> Rational? {
   match self {
-    :certain(only) => certainty(only)
+    :certain(side) => certainty(side)
     :known(known) => known.threshold.value()
-    else => certainty(side)
+    else => none
   }
 }
 
-// Returns the chance of a plan that's a constant.
-pub fn constant_chance(plan: Plan) -> Fraction? {
-  claim every side: Bool {
-    plan.bound(side) == if result is some(chance) { chance.value() } else { certainty(side) }
-  }
+pub fn constant_fraction(plan: Plan) -> Fraction? {
+  claim result?.value() == plan.constant_chance()
 
   match plan.value {
     :certain(side) => if side { fractions.one() } else { fractions.zero() }
