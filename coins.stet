@@ -5,7 +5,7 @@
 
 pub module
 
-part refusal
+part refusal, proofs/coins
 
 import big { Integer, Nat }
 import ./batch as batches
@@ -154,20 +154,9 @@ pub fn mixture(parts: [(Fraction, Coin)]) -> Coin fails Refusal {
     every world: World { result.chance(world) == weighted_sum(parts, world) }
   }
 
-  terms = parts.map(((weight, coin)) => Term { weight, plan: coin.plan })
-  for term in terms { check_chance(term.weight) }
-  whole = sums.pool(terms)
-  proof {
-    prove sums.weights(terms) == parts.map(part => part.0.value())
-    prove every world: World {
-      sums.weighted(terms, world) == parts.map(part => part.0.value().times(part.1.chance(world)))
-    }
-
-    rational.ends_of_ratio(whole.weight.numerator.value(), whole.weight.denominator.value())
-  }
-
-  total = whole.weight
-  if total.numerator.compare(total.denominator) != 0 { fail :weights_total(total) }
+  for part in parts { check_chance(part.0) }
+  whole = sums.pool(terms_of(parts))
+  check_total(whole.weight)
   prove every world: World { whole.weighted(world) == whole.plan.chance(world) } by {
     rational.plain_products(whole.plan.chance(world))
   }
@@ -320,21 +309,7 @@ pub fn Coin.multiple(self, factor: Fraction, margin: Fraction) -> Coin fails Ref
   }
 
   parts = [(factor, self)]
-  proof {
-    rational.sum_by_halves(parts.map(part => part.0.value().times(part.1.lowest_chance())))
-    rational.sum_by_halves(parts.map(part => if part.1.is_plainly(false) {
-      rational.zero()
-    } else {
-      part.0.value()
-    }))
-
-    prove every world: World {
-      weighted_sum(parts, world) == factor.value().times(@chance(world))
-    } by {
-      rational.sum_by_halves(parts.map(part => part.0.value().times(part.1.chance(world))))
-    }
-  }
-
+  proof a_sum_of_one_part(parts)
   sum(parts, margin)
 }
 
@@ -361,19 +336,8 @@ pub fn sum(parts: [(Fraction, Coin)], margin: Fraction) -> Coin fails Refusal {
 
   check_margin(margin)
   for part in parts { check_not_negative(part.0) }
-  terms = parts.map(((weight, coin)) => Term { weight, plan: coin.plan })
-  lowest = parts.map(((weight, coin)) => weight.times(coin.lowest_fraction()))
-  proof {
-    prove values_of(lowest) == parts.map(part => part.0.value().times(part.1.lowest_chance()))
-    prove sums.counted_weights(terms)
-      == parts.map(part => if part.1.is_plainly(false) { rational.zero() } else { part.0.value() })
-    prove every world: World {
-      sums.weighted(terms, world) == parts.map(part => part.0.value().times(part.1.chance(world)))
-    }
-  }
-
-  check_room(fractions.sum(lowest), margin, fractions.one())
-  Coin { plan: sums.sum(terms, margin) }
+  check_room(lowest_sum_fraction(parts), margin, fractions.one())
+  Coin { plan: sums.sum(terms_of(parts), margin) }
 }
 
 // p - q. The caller promises that this is at least m, the margin. It takes at most 20/m tosses of
@@ -473,6 +437,15 @@ fn race(pick: Plan, if_heads: Plan, if_tails: Plan) -> Coin fails Refusal {
   Coin { plan: plans.race(pick, if_heads, if_tails) else fail :zero_over_zero }
 }
 
+fn terms_of(parts: [(Fraction, Coin)]) -> List<Term> {
+  claim result.size == parts.size and every i, term in result { identical(term.weight, parts[i].0) }
+  claim sums.weights(result) == weights(parts)
+  claim sums.counted_weights(result) == counted_weights(parts)
+  claim every world: World { sums.weighted(result, world) == weighted(parts, world) }
+
+  parts.map(((weight, coin)) => Term { weight, plan: coin.plan })
+}
+
 // The fractions that the code judges a promise by.
 fn Coin.lowest_fraction(self) -> Fraction {
   claim result.value() == @lowest_chance()
@@ -486,28 +459,44 @@ fn Coin.highest_fraction(self) -> Fraction {
   plans.constant_fraction(@plan) else fractions.one()
 }
 
+fn lowest_sum_fraction(parts: [(Fraction, Coin)]) -> Fraction {
+  claim result.value() == lowest_sum(parts)
+
+  lowest = parts.map(((weight, coin)) => weight.times(coin.lowest_fraction()))
+  prove values_of(lowest) == weighted_lowest(parts)
+  fractions.sum(lowest)
+}
+
 pub spec fn product_of(factors: [Coin], world: World) -> Rational {
   first = factors.first() else return rational.one()
   first.chance(world).times(product_of(factors[1..], world))
 }
 
-pub spec fn total_weight(parts: [(Fraction, Coin)]) -> Rational {
-  rational.sum(parts.map(part => part.0.value()))
-}
+pub spec fn total_weight(parts: [(Fraction, Coin)]) -> Rational { rational.sum(weights(parts)) }
 
-pub spec fn weighted_sum(parts: [(Fraction, Coin)], world: World) -> Rational {
-  rational.sum(parts.map(part => part.0.value().times(part.1.chance(world))))
-}
+spec fn weights(parts: [(Fraction, Coin)]) -> [Rational] { parts.map(part => part.0.value()) }
 
 // The total weight of the parts that aren't plainly 0.
 pub spec fn counted_weight(parts: [(Fraction, Coin)]) -> Rational {
-  rational.sum(parts.map(part => if part.1.is_plainly(false) {
-    rational.zero()
-  } else {
-    part.0.value()
-  }))
+  rational.sum(counted_weights(parts))
+}
+
+spec fn counted_weights(parts: [(Fraction, Coin)]) -> [Rational] {
+  parts.map(part => if part.1.is_plainly(false) { rational.zero() } else { part.0.value() })
+}
+
+pub spec fn weighted_sum(parts: [(Fraction, Coin)], world: World) -> Rational {
+  rational.sum(weighted(parts, world))
+}
+
+spec fn weighted(parts: [(Fraction, Coin)], world: World) -> [Rational] {
+  parts.map(part => part.0.value().times(part.1.chance(world)))
 }
 
 pub spec fn lowest_sum(parts: [(Fraction, Coin)]) -> Rational {
-  rational.sum(parts.map(part => part.0.value().times(part.1.lowest_chance())))
+  rational.sum(weighted_lowest(parts))
+}
+
+spec fn weighted_lowest(parts: [(Fraction, Coin)]) -> [Rational] {
+  parts.map(part => part.0.value().times(part.1.lowest_chance()))
 }

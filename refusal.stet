@@ -47,6 +47,14 @@ fn check_not_negative(value: Fraction) fails Refusal {
   if value.numerator.sign() < 0 { fail :negative(value) }
 }
 
+fn check_total(total: Fraction) fails Refusal {
+  claim succeeds == (total.value() == rational.one()) by {
+    rational.ends_of_ratio(total.numerator.value(), total.denominator.value())
+  }
+
+  if total.numerator.compare(total.denominator) != 0 { fail :weights_total(total) }
+}
+
 fn check_margin(margin: Fraction) fails Refusal {
   if margin.numerator.sign() <= 0 or margin.numerator.compare(margin.denominator) >= 0 {
     fail :not_a_margin(margin)
