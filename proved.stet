@@ -69,7 +69,7 @@ pub fn a_true_sum_is_accepted(parts: [(Fraction, Coin)], margin: Fraction) fails
   claim every world: World {
     if has_room(coins.weighted_sum(parts, world), margin.value(), rational.one()) { succeeds }
   } by {
-    a_sum_is_at_least_its_lowest(parts, world)
+    coins.a_sum_is_at_least_its_lowest(parts, world)
     rational.more_room(
       coins.lowest_sum(parts),
       coins.weighted_sum(parts, world),
@@ -87,43 +87,11 @@ pub fn a_true_difference_or_quotient_is_accepted(a: Coin, b: Coin, margin: Fract
   claim every world: World {
     if has_room(b.chance(world), margin.value(), a.chance(world)) { succeeds }
   } by {
-    bounds_leave_more_room(b, margin, a, world)
+    coins.bounds_leave_more_room(b, margin, a, world)
   }
 
   _ = a.minus(b, margin)
   _ = b.divided_by(a, margin)
-}
-
-proof fn bounds_leave_more_room(low: Coin, margin: Fraction, high: Coin, world: World) {
-  claim if has_room(low.chance(world), margin.value(), high.chance(world)) {
-    has_room(low.lowest_chance(), margin.value(), high.highest_chance())
-  }
-
-  rational.more_room(
-    low.lowest_chance(),
-    low.chance(world),
-    margin.value(),
-    high.chance(world),
-    high.highest_chance(),
-  )
-}
-
-proof fn a_sum_is_at_least_its_lowest(parts: [(Fraction, Coin)], world: World) {
-  require every part in parts { not part.0.is_negative() }
-  claim coins.lowest_sum(parts).is_at_most(coins.weighted_sum(parts, world))
-
-  lowest = parts.map(part => part.0.value().times(part.1.lowest_chance()))
-  actual = parts.map(part => part.0.value().times(part.1.chance(world)))
-  prove every i in 0..parts.size { lowest[i].is_at_most(actual[i]) } by {
-    rational.times_keeps_order(
-      parts[i].0.numerator.value(),
-      parts[i].0.denominator.value(),
-      parts[i].1.lowest_chance(),
-      parts[i].1.chance(world),
-    )
-  }
-
-  rational.sums_keep_order(lowest, actual)
 }
 
 // A weight or a rate that's left out is 1.
