@@ -2,160 +2,6 @@
 
 part of rational
 
-// Euclid's method, which finds the number's continued fraction and then multiplies it out.
-spec fn lowest_terms(n: Int, d: Int) -> (Int, Int) {
-  require d > 0
-  decreases d
-  claim result.1 > 0 and result.0 * d == n * result.1
-
-  if n.floor_mod(d) == 0 { return (n.floor_div(d), 1) }
-  (a, b) = lowest_terms(d, n.floor_mod(d))
-  (n.floor_div(d) * a + b, a)
-}
-
-proof fn lowest_terms_ignore_a_factor(n: Int, d: Int, k: Int) {
-  require d > 0, k > 0
-  decreases d
-  claim lowest_terms(k * n, k * d) == lowest_terms(n, d)
-
-  q = n.floor_div(d)
-  r = n.floor_mod(d)
-  prove (k * n).floor_div(k * d) == q
-  if r != 0 { lowest_terms_ignore_a_factor(d, r, k) }
-}
-
-proof fn lowest_terms_go_by_value(a: Int, b: Int, c: Int, d: Int) {
-  require b > 0, d > 0, a * d == c * b
-  claim lowest_terms(a, b) == lowest_terms(c, d)
-
-  lowest_terms_ignore_a_factor(a, b, d)
-  lowest_terms_ignore_a_factor(c, d, b)
-}
-
-pub proof fn same_ratio(a: Int, b: Int, c: Int, d: Int) {
-  require b > 0, d > 0
-  claim (ratio(a, b) == ratio(c, d)) == (a * d == c * b)
-
-  if a * d == c * b { lowest_terms_go_by_value(a, b, c, d) }
-}
-
-pub proof fn is_its_ratio(x: Rational) { claim x == ratio(x.numerator, x.denominator) }
-
-pub proof fn plus_of_ratios(a: Int, b: Int, c: Int, d: Int) {
-  require b > 0, d > 0
-  claim ratio(a, b).plus(ratio(c, d)) == ratio(a * d + c * b, b * d)
-
-  x = ratio(a, b)
-  y = ratio(c, d)
-  same_ratio(
-    x.numerator * y.denominator + y.numerator * x.denominator,
-    x.denominator * y.denominator,
-    a * d + c * b,
-    b * d,
-  )
-}
-
-pub proof fn times_of_ratios(a: Int, b: Int, c: Int, d: Int) {
-  require b > 0, d > 0
-  claim ratio(a, b).times(ratio(c, d)) == ratio(a * c, b * d)
-
-  x = ratio(a, b)
-  y = ratio(c, d)
-  same_ratio(x.numerator * y.numerator, x.denominator * y.denominator, a * c, b * d)
-}
-
-pub proof fn complement_of_ratio(a: Int, b: Int) {
-  require b > 0
-  claim ratio(a, b).complement() == ratio(b - a, b)
-
-  x = ratio(a, b)
-  same_ratio(x.denominator - x.numerator, x.denominator, b - a, b)
-}
-
-// A number, with one way of writing it that needn't be in lowest terms. Working a formula out in
-// these turns a law about rationals into one about whole numbers, which the prover can multiply
-// out.
-spec type Written { value: Rational, top: Int, bottom: Int }
-  claim @bottom > 0 and @value == ratio(@top, @bottom)
-
-spec fn written(x: Rational) -> Written {
-  proof is_its_ratio(x)
-
-  Written { value: x, top: x.numerator, bottom: x.denominator }
-}
-
-spec fn over(top: Int, bottom: Int) -> Written {
-  require bottom > 0
-
-  Written { value: ratio(top, bottom), top, bottom }
-}
-
-spec fn Written.plus(self, other: Written) -> Written {
-  proof plus_of_ratios(@top, @bottom, other.top, other.bottom)
-
-  Written {
-    value: @value.plus(other.value),
-    top: @top * other.bottom + other.top * @bottom,
-    bottom: @bottom * other.bottom,
-  }
-}
-
-spec fn Written.times(self, other: Written) -> Written {
-  proof times_of_ratios(@top, @bottom, other.top, other.bottom)
-
-  Written {
-    value: @value.times(other.value),
-    top: @top * other.top,
-    bottom: @bottom * other.bottom,
-  }
-}
-
-spec fn Written.complement(self) -> Written {
-  proof complement_of_ratio(@top, @bottom)
-
-  Written { value: @value.complement(), top: @bottom - @top, bottom: @bottom }
-}
-
-spec fn Written.mix(self, a: Written, b: Written) -> Written {
-  proof mix_of_ratios(@top, @bottom, a.top, a.bottom, b.top, b.bottom)
-
-  Written {
-    value: mix(@value, a.value, b.value),
-    top: @top * a.top * b.bottom + (@bottom - @top) * b.top * a.bottom,
-    bottom: @bottom * a.bottom * b.bottom,
-  }
-}
-
-proof fn same_value(x: Written, y: Written) {
-  require x.top * y.bottom == y.top * x.bottom
-  claim x.value == y.value
-
-  same_ratio(x.top, x.bottom, y.top, y.bottom)
-}
-
-// This is for a law that's too large to multiply across.
-proof fn scaled(x: Written, factor: Int, y: Written) {
-  require y.top == factor * x.top, y.bottom == factor * x.bottom
-  claim x.value == y.value
-
-  same_value(x, y)
-}
-
-pub proof fn mix_of_ratios(a: Int, b: Int, c: Int, d: Int, e: Int, f: Int) {
-  require b > 0, d > 0, f > 0
-  claim mix(ratio(a, b), ratio(c, d), ratio(e, f)) == ratio(a * c * f + (b - a) * e * d, b * d * f)
-
-  same_value(
-    over(a, b).times(over(c, d)).plus(over(a, b).complement().times(over(e, f))),
-    over(a * c * f + (b - a) * e * d, b * d * f),
-  )
-}
-
-pub proof fn ratio_is_chance(n: Int, d: Int) {
-  require d > 0
-  claim ratio(n, d).is_chance() == (0 <= n <= d)
-}
-
 proof fn mix_is_chance(w: Rational, a: Rational, b: Rational) {
   require w.is_chance(), a.is_chance(), b.is_chance()
   claim w.times(a).plus(w.complement().times(b)).is_chance()
@@ -221,30 +67,6 @@ proof fn round_keeps(v: Written, a: Written, b: Written, r: Written, heads: Int,
   // The round ends as heads, or else starts again.
   prove next.top == r.bottom * (heads * r.bottom + r.top * (whole - heads - tails))
   scaled(r, whole * r.bottom, next)
-}
-
-proof fn share_of_written(x: Written, y: Written, a: Int, b: Int, d: Int) {
-  require d > 0, x.top * d == a * x.bottom, y.top * d == b * y.bottom
-  claim share(x.value, y.value) == if a + b > 0 { ratio(a, a + b) } else { zero() }
-
-  same_value(x, over(a, d))
-  same_value(y, over(b, d))
-  share_of_ratios(a, b, d)
-}
-
-pub proof fn share_of_ratios(a: Int, b: Int, d: Int) {
-  require d > 0
-  claim share(ratio(a, d), ratio(b, d)) == if a + b > 0 { ratio(a, a + b) } else { zero() }
-
-  (x, y) = (ratio(a, d), ratio(b, d))
-  heads = x.numerator * y.denominator
-  total = heads + y.numerator * x.denominator
-  scale = x.denominator * y.denominator
-  prove heads * d == a * scale and total * d == (a + b) * scale
-  if total > 0 {
-    prove heads * (a + b) * d == a * total * d
-    same_ratio(heads, total, a, a + b)
-  }
 }
 
 // A trial that succeeds with the chance y, in a series whose next bracket is x.
@@ -334,13 +156,6 @@ pub proof fn plain_shares(x: Rational) {
   same_ratio(0, 1, 0, x.denominator)
   share_of_ratios(0, x.numerator, x.denominator)
   if x.numerator > 0 { same_ratio(x.numerator, x.numerator, 1, 1) }
-}
-
-// When a number is 0, 1 or in between.
-pub proof fn ends_of_ratio(n: Int, d: Int) {
-  require d > 0
-  claim (ratio(n, d) == zero()) == (n == 0) and (ratio(n, d) == one()) == (n == d)
-  claim ratio(n, d).is_uncertain() == (0 < n < d)
 }
 
 pub proof fn ends_of_chance(x: Rational) {
@@ -446,49 +261,6 @@ pub proof fn horner_step(a: Int, d: Int, h: Int, s: Int, g: Int, m: Int, k: Int)
   plain = over(a * s * m + h * g, d * s * m)
   scaled(plain, d, over(a, d).plus(over(h, s).times(over(g, d * m))))
   scaled(plain, k, over(a * (k * s * m) + k * h * g, d * (k * s * m)))
-}
-
-pub proof fn mix_of_numerators(h: Int, s: Int, a: Int, b: Int, d: Int) {
-  require s > 0, d > 0
-  claim mix(ratio(h, s), ratio(a, d), ratio(b, d)) == ratio(h * a + (s - h) * b, s * d)
-
-  same_value(over(h, s).mix(over(a, d), over(b, d)), over(h * a + (s - h) * b, s * d))
-}
-
-spec fn Written.divided_by(self, other: Written) -> Written {
-  require other.top > 0
-
-  proof quotient_of_ratios(@top, @bottom, other.top, other.bottom)
-
-  Written {
-    value: @value.divided_by(other.value),
-    top: @top * other.bottom,
-    bottom: @bottom * other.top,
-  }
-}
-
-proof fn quotient_of_ratios(a: Int, b: Int, c: Int, d: Int) {
-  require b > 0, c > 0, d > 0
-  claim ratio(a, b).divided_by(ratio(c, d)) == ratio(a * d, b * c)
-
-  (x, y) = (ratio(a, b), ratio(c, d))
-  same_ratio(x.numerator * y.denominator, x.denominator * y.numerator, a * d, b * c)
-}
-
-pub proof fn order_of_ratios(a: Int, b: Int, c: Int, d: Int) {
-  require b > 0, d > 0
-  claim ratio(a, b).is_at_most(ratio(c, d)) == (a * d <= c * b)
-}
-
-proof fn same_order(x: Written, y: Written) {
-  claim x.value.is_at_most(y.value) == (x.top * y.bottom <= y.top * x.bottom)
-
-  order_of_ratios(x.top, x.bottom, y.top, y.bottom)
-}
-
-pub proof fn sign_of_ratio(n: Int, d: Int) {
-  require d > 0
-  claim (ratio(n, d).numerator >= 0) == (n >= 0) and (ratio(n, d).numerator > 0) == (n > 0)
 }
 
 pub proof fn signs(x: Rational, y: Rational) {
@@ -658,29 +430,6 @@ pub proof fn sum_of_two(xs: [Rational]) {
   claim sum(xs) == xs[0].plus(xs[1])
 
   sum_by_halves(xs[..1])
-}
-
-spec fn Written.minus(self, other: Written) -> Written {
-  proof minus_of_ratios(@top, @bottom, other.top, other.bottom)
-
-  Written {
-    value: @value.minus(other.value),
-    top: @top * other.bottom - other.top * @bottom,
-    bottom: @bottom * other.bottom,
-  }
-}
-
-proof fn minus_of_ratios(a: Int, b: Int, c: Int, d: Int) {
-  require b > 0, d > 0
-  claim ratio(a, b).minus(ratio(c, d)) == ratio(a * d - c * b, b * d)
-
-  (x, y) = (ratio(a, b), ratio(c, d))
-  same_ratio(
-    x.numerator * y.denominator - y.numerator * x.denominator,
-    x.denominator * y.denominator,
-    a * d - c * b,
-    b * d,
-  )
 }
 
 pub proof fn minus_zero(x: Rational) { claim x.minus(zero()) == x }
