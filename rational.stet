@@ -1,6 +1,6 @@
 // Exact rational numbers, for claims to describe chances with. Nothing here is built or run.
 
-part proofs/rational, proofs/rational/methods, proofs/rational/ratios, proofs/rational/written
+part proofs/rational/laws, proofs/rational/methods, proofs/rational/ratios, proofs/rational/written
 
 // It's in lowest terms, so `==` compares values.
 pub spec type Rational { pub readonly numerator: Int, pub readonly denominator: Int }
