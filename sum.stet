@@ -122,12 +122,12 @@ fn pool_tiny_apart(terms: [Term]) -> Term {
   claim every world: World {
     result.weighted(world) == rational.sum(weighted(terms, world))
   } by {
-    parting_keeps_the_sums(terms, world)
+    parting_keeps_the_total(terms, term => term.weighted(world))
   }
 
   tiny = terms.filter(term => term.is_tiny())
   if tiny.size <= terms.size / 2 { return pool(terms) }
-  proof parting_keeps_the_weights(terms)
+  proof parting_keeps_the_total(terms, term => term.weight.value())
   pool_two(pool(terms.filter(term => not term.is_tiny())), pool(tiny))
 }
 

@@ -2,37 +2,18 @@
 
 part of sum
 
-proof fn parting_keeps_the_weights(terms: [Term]) {
+proof fn parting_keeps_the_total(terms: [Term], amount: fn(Term) -> Rational) {
   decreases terms.size
-  claim rational.sum(weights(terms))
-    == rational.sum(weights(others_of(terms))).plus(rational.sum(weights(tiny_of(terms))))
+  claim rational.sum(terms.map(amount))
+    == rational.sum(others_of(terms).map(amount)).plus(rational.sum(tiny_of(terms).map(amount)))
 
   if terms.last() is some(last) {
     rest = terms[..terms.size - 1]
-    parting_keeps_the_weights(rest)
+    parting_keeps_the_total(rest, amount)
     rational.a_term_joins_either_sum(
-      weights(others_of(rest)),
-      weights(tiny_of(rest)),
-      last.weight.value(),
-    )
-  } else {
-    rational.plus_zero(rational.zero())
-  }
-}
-
-proof fn parting_keeps_the_sums(terms: [Term], world: World) {
-  decreases terms.size
-  claim rational.sum(weighted(terms, world))
-    == rational.sum(weighted(others_of(terms), world))
-      .plus(rational.sum(weighted(tiny_of(terms), world)))
-
-  if terms.last() is some(last) {
-    rest = terms[..terms.size - 1]
-    parting_keeps_the_sums(rest, world)
-    rational.a_term_joins_either_sum(
-      weighted(others_of(rest), world),
-      weighted(tiny_of(rest), world),
-      last.weighted(world),
+      others_of(rest).map(amount),
+      tiny_of(rest).map(amount),
+      amount(last),
     )
   } else {
     rational.plus_zero(rational.zero())
