@@ -95,7 +95,7 @@ test "a batch of no tosses draws nothing" {
   expect budget == Budget { flips: 3, fair_bits: 2 }
 }
 
-test "nor does one on an empty budget" {
+test "a batch on an empty budget draws nothing" {
   var batch = p().start_batch(7), budget = Budget { flips: 0, fair_bits: 0 }
   batch.play(edit budget, "")
   expect batch.counts() == (0, 0, 7) and batch.cost() == Cost {}

@@ -165,18 +165,18 @@ test "a composed coin has the chance that its formula gives" (
   expect_formula(recipe, p, q)
 }
 
-test "so does a coin that nests one kind of step in itself" {
+test "a coin that nests one kind of step in itself has its formula's chance" {
   set_time_limit(120s)
   step = each(Step.exp_minus(5), :against(5), :odds_ratio, :hump(6), :bernstein([1, 5, 2]))
   expect_formula([step, step, step], 3, 8)
 }
 
-test "so does a ratio of two tiny chances" {
+test "a ratio of two tiny chances has its formula's chance" {
   step = each(Step.against(1), :odds_ratio)
   expect_formula([:power(3), :power(3), :swap, :power(3), :power(3), step], 1, 2)
 }
 
-test "so does a mixture of many parts" (parts: Parts, p: Tenths, q: Tenths) {
+test "a mixture of many parts has its formula's chance" (parts: Parts, p: Tenths, q: Tenths) {
   expect_formula([:wide_mixture(parts)], p, q)
 }
 
@@ -250,11 +250,11 @@ test "any polynomial either has its chance, or is refused for the right reason" 
   expect_verdict([Int(first)] + middle.map(n => Int(n)) + [Int(last)], p)
 }
 
-test "so does one that comes very close to 0 or 1" {
+test "a polynomial very close to 0 or 1 has its chance, or is refused for the right reason" {
   expect_verdict(each([5, 0, 1, 7, 7, 5], [1, 5, -1, -3, 5], [6, 3, -1, -3, 6]), 3)
 }
 
-test "one that needs 908 tosses has its chance" {
+test "a polynomial that needs 908 tosses has its chance" {
   set_time_limit(120s)
   form = [5, 0, 1, 7, 7, 5]
   coin = coins.source("p").polynomial(expanded(form).map(n => sixths(n)))
@@ -470,7 +470,7 @@ test "pausing changes nothing, budgets hold, and the cost is what was supplied" 
 
 type Promises = List<(Promise, Twelfths, Step)> where it.size <= 3
 
-test "so it is with promises, true or false, in and around any other step" (
+test "pauses, budgets and costs hold with promises, true or false, in and around any other step" (
   recipe: ShortRecipe,
   promises: Promises,
   seed: Int,

@@ -118,7 +118,7 @@ test "a sum is refused if its constants leave no room for the margin" {
   ) fails :false_promise
 }
 
-test "and is accepted if they leave just enough" {
+test "a sum is accepted if its constants leave just enough room for the margin" {
   expect_coin(twice(constant(2, 5)), At { p: 0.0 }, 0.8, max_flips: 0.0)
   coin = sum([(fraction(1), constant(4, 5)), (fraction(1), q())], fraction(1, 5))
   expect_coin(coin, At { p: 0.0, q: 0.0 }, 0.8, max_flips: 100.0)
@@ -162,7 +162,7 @@ test "a factor's hundredth digit still counts" {
   expect not p().multiple(nearly(1, 1, -1), margin).toss(_ => true).is_heads
 }
 
-test "so does a constant's, when a promise is judged" {
+test "a constant's hundredth digit still counts when a promise is judged" {
   expect twice(coins.constant(nearly(2, 5, 1))) fails :false_promise
   _ = twice(coins.constant(nearly(2, 5, 1)), margin: nearly(1, 5, -2))
 }
@@ -317,7 +317,7 @@ test "a coin that just hands on a constant is judged as that constant" {
   expect twice(coin) fails :false_promise
 }
 
-test "so it is in a difference or a quotient" {
+test "a difference or a quotient judges a coin that hands on a constant as that constant" {
   (tenth, margin) = (coins.product([constant(1, 10)]), fraction(1, 5))
   expect tenth.minus(q(), margin) fails :false_promise
   expect p().divided_by(tenth, margin) fails :false_promise

@@ -20,7 +20,7 @@ test "a mixture of 1/2, 1/6, 1/12 and so on takes little memory for each part" {
   expect bytes_per_part(weights) < 4000
 }
 
-test "so does a sum of constants with many denominators" {
+test "a sum of constants with many denominators takes little memory for each part" {
   parts = List.filled_by(10_000, k => {
     (fraction(k + 2), coins.constant(fraction(1, (k + 1) * (k + 2) * (k + 2))))
   })
@@ -131,7 +131,9 @@ fn bytes_for_flips(coin: Coin) -> Int {
 type Place = Int where 0 <= it < 500
 type Places = List<Place> where it.size <= 4
 
-test "so is one whose weights are nearly all too small to survive rounding" (places: Places) {
+test "a sum whose weights nearly all round to 0 is about as cheap to toss as its rounded twin" (
+  places: Places,
+) {
   set_time_limit(120s)
   tiny = Fraction.of(Integer.from_int(1), Integer.from_int(10).pow(20))
   var exact = List.filled(500, (tiny, p())), rounded = List.filled(500, (fraction(0), p()))

@@ -26,7 +26,7 @@ test "a long chance takes the bits that it would with no digits worked out ahead
   expect_same_bits(Chance.from_odds(odds[0].add(odds[1]), odds[1]))
 }
 
-test "so does one whose digits end, or all but end, before or after those" {
+test "a long chance takes the same bits wherever its digits end, or all but end" {
   (places, total) = (each(0, 1, 31, 32, 33, 64, 65, 300), two_to(300))
   heads = total.shr(places)
   other = each(heads, heads.add(two_to(0)), total.checked_sub(heads) else panic("it's a part"))
