@@ -1,21 +1,19 @@
 import random
-import ./coins { Coin, constant, fraction, source }
+import ./coins { Coin, constant, fraction }
+import ./helpers { At, NoDraw, p, q }
 
-fn p() -> Coin { source("p") }
-fn pq() -> Coin { p().times(source("q")) }
+fn pq() -> Coin { p().times(q()) }
 
 fn Batch.counts(self) -> (Int, Int, Int) { (@heads, @tails, @to_go) }
 
 fn flips(counts: [(Text, Int)]) -> Cost { Cost { flips: Map.of_pairs(counts) } }
-
-data OutOfFlips {}
 
 // Resumes with flips such as "pH qT", which have to be asked for in that order, with none left
 // over. A draw after the last one fails.
 fn Batch.play(edit self, edit budget: Budget, script: Str) {
   var left = script.words().list().reversed()
   @resume(edit budget, request => {
-    flip = left.pop() else fail OutOfFlips {}
+    flip = left.pop() else fail NoDraw {}
     expect request == :flip(flip[..1])
     flip.ends_with("H")
   })
@@ -71,7 +69,7 @@ test "a toss that's paused partway is in the cost, and goes on from there" {
 
 test "a draw's failure passes to the caller, and the batch loses nothing" {
   var batch = pq().start_batch(3), budget = Budget { flips: 9, fair_bits: 0 }
-  expect batch.play(edit budget, "pH qH pH") fails OutOfFlips {}
+  expect batch.play(edit budget, "pH qH pH") fails NoDraw {}
   expect batch.counts() == (1, 0, 2) and batch.cost() == flips([("p", 2), ("q", 1)])
   expect budget.flips == 6
 
@@ -119,27 +117,23 @@ test "any number of tosses of a plain 0 or 1 land at once, on an empty budget" {
 }
 
 test "a budget stops a batch whose toss never lands" {
-  var batch = p().against(source("q")).start_batch(Int.max_value())
+  var batch = p().against(q()).start_batch(Int.max_value())
   var budget = Budget { flips: 100, fair_bits: 200 }
   batch.resume(edit budget, _ => false)
   expect batch.counts() == (0, 0, Int.max_value()) and batch.cost().total_flips() == 100
 }
 
-fn draw(edit rng: random.Rng, request: Request) -> Bool {
-  rng.below(10) < if request is :fair_bit { 5 } else { 3 }
-}
-
 test "a batch of 2p has the counts and cost of single tosses on the same draws" {
-  coin = p().multiple(fraction(2), margin: fraction(1, 5))
+  (coin, at) = (p().multiple(fraction(2), margin: fraction(1, 5)), At { p: 0.3 })
   var rng = random.new(7), heads = 0, cost = Cost {}
   for _ in 0..1000 {
-    outcome = coin.toss(request => draw(edit rng, request))
+    outcome = coin.toss(request => at.draw(edit rng, request))
     if outcome.is_heads { heads += 1 }
     cost.add(outcome.cost)
   }
 
   var batch = coin.start_batch(1000), budget = Budget { flips: 10.pow(9), fair_bits: 10.pow(9) }
   rng = random.new(7)
-  batch.resume(edit budget, request => draw(edit rng, request))
+  batch.resume(edit budget, request => at.draw(edit rng, request))
   expect batch.counts() == (heads, 1000 - heads, 0) and batch.cost() == cost
 }

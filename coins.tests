@@ -1,22 +1,7 @@
 import sim
 import ./bounds { has_chance }
+import ./helpers { outcome_of, p, q }
 import ./solve { measure }
-
-// For has_chance, these two land heads 3 and 8 times in 10.
-fn p() -> Coin { source("p") }
-fn q() -> Coin { source("q") }
-
-// Returns the outcome of a run that needs exactly these draws.
-fn outcome_of(coin: Coin, draws: [Bool]) -> Outcome {
-  var run = coin.start()
-  for draw in draws {
-    :needs(request) = run.status() else panic("it landed early")
-    run.answer(request, draw)
-  }
-
-  :landed(outcome) = run.status() else panic("it needs more draws")
-  outcome
-}
 
 expect has_chance(constant(fraction(5, 7)), fraction(5, 7))
 expect not has_chance(constant(fraction(1, 3)), fraction(333_333_333_333_333_333, 10.pow(18)))

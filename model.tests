@@ -1,8 +1,8 @@
 // Compares generated coins with the formulas that describe them, worked out in floating point.
 
-import random
 import ./bounds { Tenths }
 import ./coins { Budget, Coin, Cost, Fraction, Request }
+import ./helpers { At, NoDraw, Supplier }
 import ./polynomial { Polynomial }
 import ./solve { measure, solve }
 
@@ -429,18 +429,10 @@ test "any promise lands, and if it's true or needless, with its chance and withi
   }
 }
 
-// Answers at random, and keeps its own record of what it was asked.
-type Supplier { rng: random.Rng, asked: List<Request> = [] }
-
-fn Supplier.draw(edit self, request: Request) -> Bool {
-  @asked.push(request)
-  @rng.below(2) == 0
-}
-
 fn flips_in(asked: [Request]) -> Int { asked.count(request => request is :flip(_)) }
 
 fn expect_honest_run(coin: Coin, seed: Int, grants: [(Sixths, Sixths)]) {
-  var run = coin.start(), supplier = Supplier { rng: random.new(seed) }
+  var run = coin.start(), supplier = Supplier(At { p: 0.5, q: 0.5 }, seed)
   for (flips, fair_bits) in grants {
     start = supplier.asked.size
     var budget = Budget { flips, fair_bits }
@@ -455,7 +447,7 @@ fn expect_honest_run(coin: Coin, seed: Int, grants: [(Sixths, Sixths)]) {
   expect run.cost.fair_bits == supplier.asked.count(request => request == :fair_bit)
 
   // A second run gets the same draws one by one, with no budget.
-  var plain = coin.start(), again = Supplier { rng: random.new(seed) }
+  var plain = coin.start(), again = Supplier(At { p: 0.5, q: 0.5 }, seed)
   for request in supplier.asked { plain.answer(request, again.draw(request)) }
   expect plain.status() == run.status() and plain.machine == run.machine
 }
@@ -485,8 +477,6 @@ test "pauses, budgets and costs hold with promises, true or false, in and around
   expect_honest_run(coin, seed, grants + List.filled(40, (Sixths(3), Sixths(6))))
 }
 
-data NoDraw {}
-
 // Makes single tosses until they're done or have had `max_draws`, and returns the counts and cost.
 fn single_tosses(
   coin: Coin,
@@ -506,12 +496,7 @@ fn single_tosses(
     sides.push(outcome.is_heads)
   }
 
-  var cost = Cost {}
-  for request in supplier.asked {
-    if request is :flip(name) { cost.flips.increment(name) } else { cost.fair_bits += 1 }
-  }
-
-  (sides.count(side => side), sides.count(side => not side), cost)
+  (sides.count(side => side), sides.count(side => not side), supplier.given())
 }
 
 // One call of `resume`: its budget, and how many draws succeed before one fails.
@@ -524,7 +509,7 @@ test "through any pauses and failures, a batch keeps step with single tosses" (
   installments: List<Installment>,
 ) {
   coin = coin_of(recipe) else return
-  var batch = coin.start_batch(tosses), supplier = Supplier { rng: random.new(seed) }
+  var batch = coin.start_batch(tosses), supplier = Supplier(At { p: 0.5, q: 0.5 }, seed)
   for Installment { flips, fair_bits, fails_after } in installments {
     start = supplier.asked.size
     var budget = Budget { flips, fair_bits }, has_failed = false
@@ -540,7 +525,7 @@ test "through any pauses and failures, a batch keeps step with single tosses" (
     expect budget.fair_bits == fair_bits - (drawn.size - flips_in(drawn))
     expect batch.to_go == 0 or has_failed or budget.flips == 0 or budget.fair_bits == 0
 
-    var again = Supplier { rng: random.new(seed) }
+    var again = Supplier(At { p: 0.5, q: 0.5 }, seed)
     expect (batch.heads, batch.tails, batch.cost())
       == single_tosses(coin, tosses, edit again, max_draws: supplier.asked.size)
     expect again.asked == supplier.asked and batch.heads + batch.tails + batch.to_go == tosses

@@ -3,12 +3,9 @@
 import big { Integer }
 import random
 import ./bounds { has_chance }
-import ./coins { Budget, Coin, Cost, Fraction, Outcome, Request, fraction, sum }
+import ./coins { Budget, Coin, Cost, Fraction, Outcome, fraction, sum }
+import ./helpers { At, Supplier, outcome_of, p, q, r }
 import ./solve { measure }
-
-fn p() -> Coin { coins.source("p") }
-fn q() -> Coin { coins.source("q") }
-fn r() -> Coin { coins.source("r") }
 
 fn constant(numerator: Int, denominator: Int = 1) -> Coin {
   coins.constant(fraction(numerator, denominator))
@@ -18,47 +15,18 @@ fn twice(coin: Coin, margin: Fraction = fraction(1, 5)) -> Coin {
   coin.multiple(fraction(2), margin)
 }
 
-// The chances that a test gives its sources.
-data At { p: F64, q: F64 = 0.0, r: F64 = 0.0 }
-
-fn At.chance_of(self, name: Str) -> F64 {
-  match name {
-    "p" => @p
-    "q" => @q
-    else => @r
-  }
-}
-
 fn expect_coin(coin: Coin, at: At, chance: F64, max_flips: F64, width: F64 = 1e-6) {
   found = measure(coin, name => at.chance_of(name), width)
   expect found.low - 1e-12 <= chance <= found.high + 1e-12
   expect found.flips <= max_flips
 }
 
-// Answers at random, and keeps its own record of what it gave.
-type Supplier { at: At, rng: random.Rng, given: Cost = Cost {} }
-
-fn supplier(at: At, seed: Int) -> Supplier { Supplier { at, rng: random.new(seed) } }
-
-fn Supplier.draw(edit self, request: Request) -> Bool {
-  :flip(name) = request else {
-    @given.fair_bits += 1
-    return @rng.chance(0.5)
-  }
-
-  @given.flips.increment(name)
-  @rng.chance(@at.chance_of(name))
-}
-
-// Returns the outcome of a coin that needs no draw.
-fn free_outcome(coin: Coin) -> Bool { coin.toss(_ => panic("it needs a draw")).is_heads }
-
 fn expect_landing(coin: Coin, at: At) {
   _ = measure(coin, name => at.chance_of(name), width: 1e-6)
   for seed in 0..100 {
-    var from = supplier(at, seed)
+    var from = Supplier(at, seed)
     outcome = coin.toss(request => from.draw(request))
-    expect outcome.cost == from.given
+    expect outcome.cost == from.given()
   }
 }
 
@@ -83,7 +51,7 @@ test "a sum has its chance" {
 }
 
 test "a sum that's resumed a draw at a time ends as it does with no budget" (seed: Int) {
-  var whole = supplier(At { p: 0.2, q: 0.5, r: 0.1 }, seed), piecemeal = copy whole
+  var whole = Supplier(At { p: 0.2, q: 0.5, r: 0.1 }, seed), piecemeal = copy whole
   outcome = three_parts().toss(request => whole.draw(request))
   var run = three_parts().start()
   while run.status() is :needs(_) {
@@ -91,7 +59,7 @@ test "a sum that's resumed a draw at a time ends as it does with no budget" (see
     _ = run.resume(edit budget, request => piecemeal.draw(request))
   }
 
-  expect run.status() == :landed(outcome) and outcome.cost == piecemeal.given
+  expect run.status() == :landed(outcome) and outcome.cost == piecemeal.given()
 }
 
 test "a margin is refused unless it's strictly between 0 and 1" {
@@ -127,16 +95,16 @@ test "a sum is accepted if its constants leave just enough room for the margin" 
 test "a huge factor with a tiny margin is cheap to describe, and a budget stops it" {
   (one, huge) = (Integer.from_int(1), Integer.from_int(10).pow(each(30, 3000)))
   var run = p().multiple(Fraction.of(huge, one), Fraction.of(one, huge)).start()
-  var budget = Budget { flips: 1000, fair_bits: 1000 }, from = supplier(At { p: 0.0 }, 1)
+  var budget = Budget { flips: 1000, fair_bits: 1000 }, from = Supplier(At { p: 0.0 }, 1)
   expect run.resume(edit budget, request => from.draw(request)) is :needs(_)
-  expect run.cost == from.given and run.cost.fair_bits == 1000
+  expect run.cost == from.given() and run.cost.fair_bits == 1000
 }
 
 test "a factor that's barely above 1 takes few fair bits" {
   coin = p().multiple(fraction(10.pow(18) + 1, 10.pow(18)), fraction(1, 5))
-  var from = supplier(At { p: 0.5 }, 1)
+  var from = Supplier(At { p: 0.5 }, 1)
   for _ in 0..1000 { _ = coin.toss(request => from.draw(request)) }
-  expect from.given.fair_bits < 1000 * 200
+  expect from.given().fair_bits < 1000 * 200
 }
 
 test "a sum whose weights that count total at most 1 needs no promise, and one flip at most" {
@@ -145,7 +113,7 @@ test "a sum whose weights that count total at most 1 needs no promise, and one f
   expect_coin(coin, At { p: 1.0, q: 1.0 }, 0.75, max_flips: 1.0)
   expect has_chance(coin, fraction(35, 100))
   for seed in 0..200 {
-    var from = supplier(At { p: 1.0, q: 1.0 }, seed)
+    var from = Supplier(At { p: 1.0, q: 1.0 }, seed)
     cost = coin.toss(request => from.draw(request)).cost
     expect cost.total_flips() <= 1 and cost.flips_of("r") == 0
   }
@@ -195,7 +163,7 @@ test "a long sum whose weights total exactly 1 lands as its one flip does" {
 test "a sum with no parts left is plainly 0" {
   margin = fraction(1, 2)
   zero = each(sum([], margin), p().multiple(fraction(0), margin), twice(p().times(constant(0))))
-  expect not free_outcome(zero)
+  expect not outcome_of(zero, []).is_heads
   expect zero.against(zero) fails :zero_over_zero
 }
 
@@ -232,16 +200,16 @@ test "p minus its square has its chance, and all its flips are on one line" {
   set_time_limit(120s)
   coin = p().minus(p().power(2), fraction(1, 5))
   expect_coin(coin, At { p: 0.5 }, 0.25, max_flips: 200.0)
-  var from = supplier(At { p: 0.5 }, 1), total = Cost {}
+  var from = Supplier(At { p: 0.5 }, 1), total = Cost {}
   for _ in 0..100 { total.add(coin.toss(request => from.draw(request)).cost) }
-  expect total.flips.keys() == ["p"] and total == from.given
+  expect total.flips.keys() == ["p"] and total == from.given()
 }
 
 // The states of a walk within another loop are too many to measure, so this samples.
 fn expect_about(coin: Coin, at: At, chance: F64) {
-  var from = supplier(at, 1), heads = 0
+  var rng = random.new(1), heads = 0
   for _ in 0..4000 {
-    if coin.toss(request => from.draw(request)).is_heads { heads += 1 }
+    if coin.toss(request => at.draw(edit rng, request)).is_heads { heads += 1 }
   }
 
   // This is four standard deviations, and the seed is fixed.
@@ -284,9 +252,9 @@ test "p - 0, 1 - p and p / 1 take one flip and nothing else, even if the promise
 test "0 / q is plainly 0, and 1 - 0 plainly 1" {
   margin = fraction(1, 2)
   zero = constant(0).divided_by(each(q(), constant(1, 2), constant(1)), margin)
-  expect not free_outcome(zero)
+  expect not outcome_of(zero, []).is_heads
   expect zero.against(zero) fails :zero_over_zero
-  expect free_outcome(constant(1).minus(zero, margin))
+  expect outcome_of(constant(1).minus(zero, margin), []).is_heads
 }
 
 test "a difference or a quotient lands though its promise is false" {

@@ -1,4 +1,5 @@
 import ./coins { Coin, constant, fraction, product, source }
+import ./helpers { NoDraw, p, q }
 
 test "a source's coin lands as its one flip does" {
   is_heads = each(true, false)
@@ -33,14 +34,14 @@ test "a draw that wasn't asked for is refused, and isn't counted" {
 }
 
 test "a run that refuses a draw says which one" {
-  var run = source("p").start()
+  var run = p().start()
   expect run.answer(:fair_bit, true) fails bit and "{bit}" == "the run didn't ask for a fair bit"
   expect run.answer(:flip("q"), true) fails flip
     and "{flip}" == "the run didn't ask for a flip of q"
 }
 
 test "a copy of a run goes its own way" {
-  var first = source("p").times(source("q")).start()
+  var first = p().times(q()).start()
   first.answer(:flip("p"), true)
   var second = copy first
   cost = Cost { flips: Map.of_pairs([("p", 1), ("q", 1)]) }
@@ -84,14 +85,12 @@ test "a run that has landed keeps its outcome, and draws no more" {
   expect budget == Budget { flips: 9, fair_bits: 9 }
 }
 
-data Offline {}
-
 test "a source that fails leaves the run waiting for the same flip" {
   var run = four_draws().start(), budget = Budget { flips: 3, fair_bits: 1 }
   expect run.resume(edit budget, request => {
-    if request == :flip("b") { fail Offline {} }
+    if request == :flip("b") { fail NoDraw {} }
     true
-  }) fails Offline {}
+  }) fails NoDraw {}
 
   expect run.status() == :needs(:flip("b")) and budget == Budget { flips: 2, fair_bits: 1 }
   expect run.resume(edit budget, toward_heads) == :landed(four_draws().toss(toward_heads))

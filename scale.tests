@@ -6,8 +6,7 @@ import random
 import sim
 import tasks
 import ./coins { Budget, Coin, Fraction, fraction }
-
-fn p() -> Coin { coins.source("p") }
+import ./helpers { At, p }
 
 fn bytes_per_part(weights: [Fraction]) -> Int {
   parts = weights.map(weight => (weight, p()))
@@ -100,15 +99,13 @@ test "a long batch fits in less memory than a byte for each toss" {
   expect heads == tosses
 }
 
-fn draw(edit rng: random.Rng, request: coins.Request) -> Bool {
-  rng.below(10) < if request is :fair_bit { 5 } else { 3 }
-}
+const at = At { p: 0.3 }
 
 // Each step of big arithmetic allocates its result, so this measures the work of 100 tosses.
 fn bytes_to_toss(coin: Coin) -> Int {
   var rng = random.new(1)
   sim.bytes_allocated(() => {
-    for _ in 0..100 { _ = coin.toss(request => draw(edit rng, request)) }
+    for _ in 0..100 { _ = coin.toss(request => at.draw(edit rng, request)) }
   })
 }
 
@@ -125,7 +122,7 @@ test "a long sum with exact weights is about as cheap to toss as its rounded twi
 fn bytes_for_flips(coin: Coin) -> Int {
   var rng = random.new(1), batch = coin.start_batch(Int.max_value())
   var budget = Budget { flips: 1000, fair_bits: Int.max_value() }
-  sim.bytes_allocated(() => batch.resume(edit budget, request => draw(edit rng, request)))
+  sim.bytes_allocated(() => batch.resume(edit budget, request => at.draw(edit rng, request)))
 }
 
 type Place = Int where 0 <= it < 500
