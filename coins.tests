@@ -1,7 +1,7 @@
 import sim
 import ./bounds { has_chance }
-import ./helpers { outcome_of, p, q }
-import ./solve { measure }
+import ./helpers { At, outcome_of, p, q }
+import ./solve { solve }
 
 expect has_chance(constant(fraction(5, 7)), fraction(5, 7))
 expect not has_chance(constant(fraction(1, 3)), fraction(333_333_333_333_333_333, 10.pow(18)))
@@ -214,7 +214,7 @@ test "a long polynomial takes the flips that README.md says, and its mixture of 
   long = p().polynomial(List.filled(200, fraction(1, 200)))
   expect long.toss(_ => false).cost.total_flips() == 199
   powers = mixture(List.filled_by(200, k => (fraction(1, 200), p().power(k))))
-  found = measure(powers, _ => 0.3, width: 1e-6)
+  found = solve(powers, At { p: 0.3 }, width: 1e-6)
   expect (found.flips - 1.4).abs() < 0.05 and (found.low - 1.0 / 140.0).abs() < 1e-6
 }
 

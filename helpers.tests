@@ -10,6 +10,12 @@ pub fn r() -> Coin { coins.source("r") }
 // The chances that a test gives those sources.
 pub data At { p: F64, q: F64 = 0.0, r: F64 = 0.0 }
 
+pub type Tenths = Int where 0 <= it <= 10
+
+pub fn At.tenths(of_p: Tenths, of_q: Tenths) -> At {
+  At { p: F64(of_p) / 10.0, q: F64(of_q) / 10.0 }
+}
+
 pub fn At.chance_of(self, name: Str) -> F64 {
   match name {
     "p" => @p

@@ -1,10 +1,10 @@
 // Compares generated coins with the formulas that describe them, worked out in floating point.
 
-import ./bounds { Tenths }
+import ./bounds
 import ./coins { Budget, Coin, Cost, Fraction, Request }
-import ./helpers { At, NoDraw, Supplier }
+import ./helpers { At, NoDraw, Supplier, Tenths }
 import ./polynomial { Polynomial }
-import ./solve { measure, solve }
+import ./solve { solve }
 
 type Source = p | q
 type Sixths = Int where 0 <= it <= 6
@@ -151,8 +151,8 @@ fn expect_formula(recipe: [Step], p: Tenths, q: Tenths) {
 }
 
 fn expect_chance(coin: Coin, expected: F64, p: Tenths, q: Tenths) {
-  found = solve(coin, name => if name == "p" { p } else { q }, width: 1e-6)
-  expect found.low - 1e-12 <= expected <= found.high + 1e-12
+  found = solve(coin, At.tenths(p, q), width: 1e-6, settling: :bit_by_bit)
+  expect found.has_chance(expected)
   expect found.high - found.low < 1e-6
 }
 
@@ -258,7 +258,7 @@ test "a polynomial that needs 908 tosses has its chance" {
   set_time_limit(120s)
   form = [5, 0, 1, 7, 7, 5]
   coin = coins.source("p").polynomial(expanded(form).map(n => sixths(n)))
-  found = bounds.bounds(coin, _ => 3, bits: 40, max_draws: 2000)
+  found = bounds.bounds(coin, p: 3, q: 0, bits: 40, max_draws: 2000)
   (low, high) = (F64(found.low) / F64(found.whole), F64(found.high) / F64(found.whole))
   expect low <= bernstein_at(form, 0.3) / 6.0 <= high and high - low < 1e-6
 }
@@ -420,10 +420,10 @@ test "any promise lands, and if it's true or needless, with its chance and withi
   for margin in if room >= 6 { [min(room, 59), 30] } else { [50, 30] } {
     if promise.terms().any(term => term.0 < 0) or not promise.can_be_kept(margin) { continue }
     coin = promise.coin(coins.source("p"), coins.source("q"), margin)
-    found = measure(coin, name => F64(if name == "p" { p } else { q }) / 10.0, width: 1e-4)
+    found = solve(coin, At.tenths(p, q), width: 1e-4)
     (chance, max_flips, needs_promise) = promise.expected(chances, F64(margin) / 60.0)
     if room >= margin or not needs_promise {
-      expect found.low - 1e-12 <= chance <= found.high + 1e-12
+      expect found.has_chance(chance)
       expect found.flips <= if needs_promise { max_flips } else { min(max_flips, 1.0 + 1e-12) }
     }
   }

@@ -5,7 +5,7 @@ import random
 import ./bounds { has_chance }
 import ./coins { Budget, Coin, Cost, Fraction, Outcome, fraction, sum }
 import ./helpers { At, Supplier, outcome_of, p, q, r }
-import ./solve { measure }
+import ./solve { solve }
 
 fn constant(numerator: Int, denominator: Int = 1) -> Coin {
   coins.constant(fraction(numerator, denominator))
@@ -16,13 +16,13 @@ fn twice(coin: Coin, margin: Fraction = fraction(1, 5)) -> Coin {
 }
 
 fn expect_coin(coin: Coin, at: At, chance: F64, max_flips: F64, width: F64 = 1e-6) {
-  found = measure(coin, name => at.chance_of(name), width)
-  expect found.low - 1e-12 <= chance <= found.high + 1e-12
+  found = solve(coin, at, width)
+  expect found.has_chance(chance)
   expect found.flips <= max_flips
 }
 
 fn expect_landing(coin: Coin, at: At) {
-  _ = measure(coin, name => at.chance_of(name), width: 1e-6)
+  _ = solve(coin, at, width: 1e-6)
   for seed in 0..100 {
     var from = Supplier(at, seed)
     outcome = coin.toss(request => from.draw(request))
@@ -34,7 +34,7 @@ test "2p has its chance, right up to the edge of its margin" {
   expect_coin(twice(p()), At { p: 0.3 }, 0.6, max_flips: 100.0)
   expect_coin(twice(p()), At { p: 0.4 }, 0.8, max_flips: 100.0)
   expect_coin(twice(p()), At { p: 0.0 }, 0.0, max_flips: 100.0)
-  expect measure(twice(p()), _ => 0.0, width: 1e-6).low == 0.0
+  expect solve(twice(p()), At { p: 0.0 }, width: 1e-6).low == 0.0
 }
 
 test "a smaller margin changes only the cost" {
@@ -169,9 +169,10 @@ test "a sum with no parts left is plainly 0" {
 
 test "the examples in README.md have the odds and the costs that it says" {
   set_time_limit(120s)
-  expect (measure(twice(p()), _ => 0.5, width: 1e-6).low - 0.96).abs() < 0.005
-  expect (measure(twice(p()), _ => 0.3, width: 1e-6).flips - 50.0).abs() < 2.0
-  expect (measure(twice(p(), fraction(1, 100)), _ => 0.3, width: 1e-4).flips - 950.0).abs() < 20.0
+  expect (solve(twice(p()), At { p: 0.5 }, width: 1e-6).low - 0.96).abs() < 0.005
+  expect (solve(twice(p()), At { p: 0.3 }, width: 1e-6).flips - 50.0).abs() < 2.0
+  expect (solve(twice(p(), fraction(1, 100)), At { p: 0.3 }, width: 1e-4).flips - 950.0).abs()
+    < 20.0
   _ = p().minus(p(), margin: fraction(1, 2))
 }
 
