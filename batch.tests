@@ -1,6 +1,7 @@
 import random
 import ./coins { Coin, constant, fraction }
-import ./helpers { At, NoDraw, p, q }
+import ./helpers { At, NoDraw, Supplier, flips_in, p, q }
+import ./recipes { Recipe, Sixths, coin_of }
 
 fn pq() -> Coin { p().times(q()) }
 
@@ -136,4 +137,59 @@ test "a batch of 2p has the counts and cost of single tosses on the same draws" 
   rng = random.new(7)
   batch.resume(edit budget, request => at.draw(edit rng, request))
   expect batch.counts() == (heads, 1000 - heads, 0) and batch.cost() == cost
+}
+
+// Makes single tosses until they're done or have had `max_draws`, and returns the counts and cost.
+fn single_tosses(
+  coin: Coin,
+  tosses: Int,
+  edit supplier: Supplier,
+  max_draws: Int,
+) -> (Int, Int, Cost) {
+  var sides = List<Bool>()
+  for _ in 0..tosses {
+    outcome = coin.toss(request => {
+      if supplier.asked.size == max_draws { fail NoDraw {} }
+      supplier.draw(request)
+    }) catch NoDraw {
+      break
+    }
+
+    sides.push(outcome.is_heads)
+  }
+
+  (sides.count(side => side), sides.count(side => not side), supplier.given())
+}
+
+// One call of `resume`: its budget, and how many draws succeed before one fails.
+type Installment { flips: Sixths, fair_bits: Sixths, fails_after: Sixths? }
+
+test "through any pauses and failures, a batch keeps step with single tosses" (
+  recipe: Recipe,
+  tosses: Sixths,
+  seed: Int,
+  installments: List<Installment>,
+) {
+  coin = coin_of(recipe) else return
+  var batch = coin.start_batch(tosses), supplier = Supplier(At { p: 0.5, q: 0.5 }, seed)
+  for Installment { flips, fair_bits, fails_after } in installments {
+    start = supplier.asked.size
+    var budget = Budget { flips, fair_bits }, has_failed = false
+    batch.resume(edit budget, request => {
+      if fails_after is some(n) and supplier.asked.size == start + n { fail NoDraw {} }
+      supplier.draw(request)
+    }) catch NoDraw {
+      has_failed = true
+    }
+
+    drawn = supplier.asked[start..]
+    expect budget.flips == flips - flips_in(drawn)
+    expect budget.fair_bits == fair_bits - (drawn.size - flips_in(drawn))
+    expect batch.to_go == 0 or has_failed or budget.flips == 0 or budget.fair_bits == 0
+
+    var again = Supplier(At { p: 0.5, q: 0.5 }, seed)
+    expect (batch.heads, batch.tails, batch.cost())
+      == single_tosses(coin, tosses, edit again, max_draws: supplier.asked.size)
+    expect again.asked == supplier.asked and batch.heads + batch.tails + batch.to_go == tosses
+  }
 }

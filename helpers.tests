@@ -50,6 +50,8 @@ pub fn Supplier.given(self) -> Cost {
   cost
 }
 
+pub fn flips_in(asked: [Request]) -> Int { asked.count(request => request is :flip(_)) }
+
 // What a test's `draw` fails with.
 pub data NoDraw {}
 

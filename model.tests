@@ -1,13 +1,10 @@
 // Compares generated coins with the formulas that describe them, worked out in floating point.
 
 import ./bounds
-import ./coins { Budget, Coin, Cost, Request }
-import ./helpers { At, NoDraw, Supplier, Tenths }
+import ./coins { Coin }
+import ./helpers { At, Tenths }
 import ./polynomial { Polynomial }
-import ./promise_model { Promise, Twelfths }
-import ./recipes {
-  Parts, Recipe, ShortRecipe, Sixths, Step, binomial, coin_of, combined, expanded, sixths,
-}
+import ./recipes { Parts, ShortRecipe, Sixths, Step, binomial, coin_of, expanded, sixths }
 import ./solve { solve }
 
 // Returns none if any step divides 0 by 0.
@@ -173,107 +170,4 @@ test "a polynomial that needs 908 tosses has its chance" {
   found = bounds.bounds(coin, p: 3, q: 0, bits: 40, max_draws: 2000)
   (low, high) = (F64(found.low) / F64(found.whole), F64(found.high) / F64(found.whole))
   expect low <= bernstein_at(form, 0.3) / 6.0 <= high and high - low < 1e-6
-}
-
-fn flips_in(asked: [Request]) -> Int { asked.count(request => request is :flip(_)) }
-
-fn expect_honest_run(coin: Coin, seed: Int, grants: [(Sixths, Sixths)]) {
-  var run = coin.start(), supplier = Supplier(At { p: 0.5, q: 0.5 }, seed)
-  for (flips, fair_bits) in grants {
-    start = supplier.asked.size
-    var budget = Budget { flips, fair_bits }
-    _ = run.resume(edit budget, request => supplier.draw(request))
-    drawn = supplier.asked[start..]
-    expect budget.flips == flips - flips_in(drawn)
-    expect budget.fair_bits == fair_bits - (drawn.size - flips_in(drawn))
-  }
-
-  expect run.cost.flips_of("p") == supplier.asked.count(request => request == :flip("p"))
-  expect run.cost.flips_of("q") == supplier.asked.count(request => request == :flip("q"))
-  expect run.cost.fair_bits == supplier.asked.count(request => request == :fair_bit)
-
-  // A second run gets the same draws one by one, with no budget.
-  var plain = coin.start(), again = Supplier(At { p: 0.5, q: 0.5 }, seed)
-  for request in supplier.asked { plain.answer(request, again.draw(request)) }
-  expect plain.status() == run.status() and plain.machine == run.machine
-}
-
-test "pausing changes nothing, budgets hold, and the cost is what was supplied" (
-  recipe: Recipe,
-  seed: Int,
-  grants: List<(Sixths, Sixths)>,
-) {
-  expect_honest_run(coin_of(recipe) else return, seed, grants)
-}
-
-type Promises = List<(Promise, Twelfths, Step)> where it.size <= 3
-
-test "pauses, budgets and costs hold with promises, true or false, in and around any other step" (
-  recipe: ShortRecipe,
-  promises: Promises,
-  seed: Int,
-  grants: List<(Sixths, Sixths)>,
-) {
-  var coin = coin_of(recipe) else return
-  q = coins.source("q")
-  for (promise, twelfths, step) in promises {
-    coin = combined(step, promise.coin(coin, q, 5 * twelfths), q) catch coins.Refusal { continue }
-  }
-
-  expect_honest_run(coin, seed, grants + List.filled(40, (Sixths(3), Sixths(6))))
-}
-
-// Makes single tosses until they're done or have had `max_draws`, and returns the counts and cost.
-fn single_tosses(
-  coin: Coin,
-  tosses: Int,
-  edit supplier: Supplier,
-  max_draws: Int,
-) -> (Int, Int, Cost) {
-  var sides = List<Bool>()
-  for _ in 0..tosses {
-    outcome = coin.toss(request => {
-      if supplier.asked.size == max_draws { fail NoDraw {} }
-      supplier.draw(request)
-    }) catch NoDraw {
-      break
-    }
-
-    sides.push(outcome.is_heads)
-  }
-
-  (sides.count(side => side), sides.count(side => not side), supplier.given())
-}
-
-// One call of `resume`: its budget, and how many draws succeed before one fails.
-type Installment { flips: Sixths, fair_bits: Sixths, fails_after: Sixths? }
-
-test "through any pauses and failures, a batch keeps step with single tosses" (
-  recipe: Recipe,
-  tosses: Sixths,
-  seed: Int,
-  installments: List<Installment>,
-) {
-  coin = coin_of(recipe) else return
-  var batch = coin.start_batch(tosses), supplier = Supplier(At { p: 0.5, q: 0.5 }, seed)
-  for Installment { flips, fair_bits, fails_after } in installments {
-    start = supplier.asked.size
-    var budget = Budget { flips, fair_bits }, has_failed = false
-    batch.resume(edit budget, request => {
-      if fails_after is some(n) and supplier.asked.size == start + n { fail NoDraw {} }
-      supplier.draw(request)
-    }) catch NoDraw {
-      has_failed = true
-    }
-
-    drawn = supplier.asked[start..]
-    expect budget.flips == flips - flips_in(drawn)
-    expect budget.fair_bits == fair_bits - (drawn.size - flips_in(drawn))
-    expect batch.to_go == 0 or has_failed or budget.flips == 0 or budget.fair_bits == 0
-
-    var again = Supplier(At { p: 0.5, q: 0.5 }, seed)
-    expect (batch.heads, batch.tails, batch.cost())
-      == single_tosses(coin, tosses, edit again, max_draws: supplier.asked.size)
-    expect again.asked == supplier.asked and batch.heads + batch.tails + batch.to_go == tosses
-  }
 }

@@ -1,5 +1,7 @@
 import ./coins { Coin, constant, fraction, product, source }
-import ./helpers { NoDraw, p, q }
+import ./helpers { At, NoDraw, Supplier, flips_in, p, q }
+import ./promise_model { Promise, Twelfths }
+import ./recipes { Recipe, ShortRecipe, Sixths, Step, coin_of, combined }
 
 test "a source's coin lands as its one flip does" {
   is_heads = each(true, false)
@@ -107,4 +109,51 @@ test "costs add up source by source" {
   var total = source("b").toss(toward_heads).cost
   total.add(four_draws().toss(toward_heads).cost)
   expect total == Cost { flips: Map.of_pairs([("a", 2), ("b", 2)]), fair_bits: 1 }
+}
+
+fn expect_honest_run(coin: Coin, seed: Int, grants: [(Sixths, Sixths)]) {
+  var run = coin.start(), supplier = Supplier(At { p: 0.5, q: 0.5 }, seed)
+  for (flips, fair_bits) in grants {
+    start = supplier.asked.size
+    var budget = Budget { flips, fair_bits }
+    _ = run.resume(edit budget, request => supplier.draw(request))
+    drawn = supplier.asked[start..]
+    expect budget.flips == flips - flips_in(drawn)
+    expect budget.fair_bits == fair_bits - (drawn.size - flips_in(drawn))
+  }
+
+  expect run.cost.flips_of("p") == supplier.asked.count(request => request == :flip("p"))
+  expect run.cost.flips_of("q") == supplier.asked.count(request => request == :flip("q"))
+  expect run.cost.fair_bits == supplier.asked.count(request => request == :fair_bit)
+
+  // A second run gets the same draws one by one, with no budget.
+  var plain = coin.start(), again = Supplier(At { p: 0.5, q: 0.5 }, seed)
+  for request in supplier.asked { plain.answer(request, again.draw(request)) }
+  expect plain.status() == run.status() and plain.machine == run.machine
+}
+
+test "pausing changes nothing, budgets hold, and the cost is what was supplied" (
+  recipe: Recipe,
+  seed: Int,
+  grants: List<(Sixths, Sixths)>,
+) {
+  expect_honest_run(coin_of(recipe) else return, seed, grants)
+}
+
+type Promises = List<(Promise, Twelfths, Step)> where it.size <= 3
+
+test "pauses, budgets and costs hold with promises, true or false, in and around any other step" (
+  recipe: ShortRecipe,
+  promises: Promises,
+  seed: Int,
+  grants: List<(Sixths, Sixths)>,
+) {
+  var coin = coin_of(recipe) else return
+  for (promise, twelfths, step) in promises {
+    coin = combined(step, promise.coin(coin, q(), 5 * twelfths), q()) catch coins.Refusal {
+      continue
+    }
+  }
+
+  expect_honest_run(coin, seed, grants + List.filled(40, (Sixths(3), Sixths(6))))
 }
