@@ -1,7 +1,6 @@
 import sim
 import ./bounds { has_chance }
-import ./helpers { At, outcome_of, p, q }
-import ./solve { solve }
+import ./helpers { all_over, outcome_of, p, q }
 
 expect has_chance(constant(fraction(5, 7)), fraction(5, 7))
 expect not has_chance(constant(fraction(1, 3)), fraction(333_333_333_333_333_333, 10.pow(18)))
@@ -172,10 +171,6 @@ test "a huge rate is cheap to build and to run" {
   expect outcome_of(constant(fraction(0)).exp_minus(rate), []).is_heads
 }
 
-fn all_over(denominator: Int, numerators: [Int]) -> List<Fraction> {
-  numerators.map(numerator => fraction(numerator, denominator))
-}
-
 test "Bernstein polynomials have exactly their chances" {
   expect has_chance(p().bernstein(all_over(7, [2])), fraction(2, 7))
   expect has_chance(p().bernstein(all_over(1, [0, 1, 0])), fraction(42, 100))
@@ -200,46 +195,4 @@ test "a Bernstein coefficient outside 0 to 1 is refused" {
     and value == fraction(5, 4)
   expect p().bernstein(all_over(4, [4, 4, -1])) fails :not_a_chance(_)
   expect p().bernstein([]) fails :no_coefficients
-}
-
-test "polynomials in powers of p have exactly their chances" {
-  expect has_chance(p().polynomial(all_over(1, [0, 0, 3, -2])), fraction(216, 1000))
-  expect has_chance(p().polynomial(all_over(10, [0, 39, -39])), fraction(819, 1000))
-  expect has_chance(q().polynomial(all_over(10, [3, -10, 10])), fraction(14, 100))
-  expect has_chance(p().polynomial(all_over(1, [1, 0])), fraction(1))
-}
-
-test "a long polynomial takes the flips that README.md says, and its mixture of powers far fewer" {
-  set_time_limit(120s)
-  long = p().polynomial(List.filled(200, fraction(1, 200)))
-  expect long.toss(_ => false).cost.total_flips() == 199
-  powers = mixture(List.filled_by(200, k => (fraction(1, 200), p().power(k))))
-  found = solve(powers, At { p: 0.3 }, width: 1e-6)
-  expect (found.flips - 1.4).abs() < 0.05 and (found.low - 1.0 / 140.0).abs() < 1e-6
-}
-
-test "a polynomial that needs too high a degree says so" {
-  close = all_over(100, [0, 399, -399])
-  expect p().polynomial(close, max_degree: 398) fails :max_degree_exceeded(398)
-  _ = p().polynomial(close, max_degree: 399)
-  expect p().polynomial([]) fails :no_coefficients
-}
-
-test "max_degree only limits how far a polynomial's degree is raised" {
-  expect has_chance(p().polynomial(all_over(1, [0, 0, 0, 1]), max_degree: 1), fraction(27, 1000))
-  expect p().polynomial(all_over(1, [0, 3, -3]), max_degree: 2) fails Refusal(refusal)
-    and "{refusal}" == "this polynomial needs more tosses than max_degree, which is 2"
-}
-
-test "a polynomial that leaves 0 to 1 is refused, however slightly it does" {
-  scale = 10.pow(18)
-  expect p().polynomial(all_over(1, [0, 2])) fails :leaves_range
-  expect p().polynomial(all_over(2, [each(-1, 3)])) fails :leaves_range
-  expect p().polynomial(all_over(scale, [-1, scale])) fails :leaves_range
-  expect p().polynomial(all_over(scale, [1, 4 * scale, -4 * scale])) fails :leaves_range
-}
-
-test "a polynomial that touches 0 or 1 on the way is refused, whatever degree is allowed" {
-  coefficients = all_over(1, each([0, 4, -4], [1, -4, 4]))
-  expect p().polynomial(coefficients, max_degree: Int.max_value()) fails :touches_certainty
 }

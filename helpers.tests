@@ -1,7 +1,7 @@
 // The sources that tests use, and the ways to answer a run's requests.
 
 import random
-import ./coins { Coin, Cost, Outcome, Request }
+import ./coins { Coin, Cost, Fraction, Outcome, Request, fraction }
 
 pub fn p() -> Coin { coins.source("p") }
 pub fn q() -> Coin { coins.source("q") }
@@ -65,4 +65,8 @@ pub fn outcome_of(coin: Coin, draws: [Bool]) -> Outcome {
 
   :landed(outcome) = run.status() else panic("it needs more draws")
   outcome
+}
+
+pub fn all_over(denominator: Int, numerators: [Int]) -> List<Fraction> {
+  numerators.map(numerator => fraction(numerator, denominator))
 }
