@@ -1,6 +1,53 @@
-// The machine's work between draws stays small, however large the coin is.
+// A product's factors are tossed in order up to the first tails, and each is quick to reach.
 
-import ./coins { Coin, fraction }
+import sim
+import ./coins { Coin, Cost, Request, fraction }
+import ./helpers { outcome_of, p, q }
+
+test "a product stops at its first tails, and each source's flips are counted apart" {
+  outcome = outcome_of(coins.product([p(), q(), p(), q(), q()]), [true, true, false])
+  expect not outcome.is_heads
+  expect outcome.cost == Cost { flips: Map.of_pairs([("p", 2), ("q", 1)]) }
+}
+
+test "a product that's built one factor at a time is tossed in order, up to its first tails" {
+  (size, is_forward) = (100_000, each(true, false))
+  var coin = coins.source(if is_forward { "s1" } else { "s{size}" })
+  for k in 1..size {
+    coin = if is_forward {
+      coin.times(coins.source("s{k + 1}"))
+    } else {
+      coins.source("s{size - k}").times(coin)
+    }
+  }
+
+  for (first_tails, flips) in [(3, 3), (size + 1, size)] {
+    var asked = List<Request>()
+    outcome = coin.toss(request => {
+      asked.push(request)
+      request != :flip("s{first_tails}")
+    })
+
+    expect outcome.is_heads == (first_tails > size)
+    expect asked == List.filled_by(flips, k => Request.flip("s{k + 1}"))
+  }
+
+  // The machine's stack is on the heap, so the bytes show how far it goes to find a factor.
+  listed = coins.product(List.filled_by(size, k => coins.source("s{k + 1}")))
+  expect sim.bytes_allocated(() => { _ = outcome_of(coin, [true, true, false]) })
+    < 10 * sim.bytes_allocated(() => { _ = outcome_of(listed, [true, true, false]) })
+}
+
+test "a coin that's multiplied by itself 200 times over stops at its first tails" {
+  var coin = p()
+  for _ in 0..200 { coin = coin.times(coin) }
+  expect not outcome_of(coin, [false]).is_heads
+}
+
+test "a huge power is cheap to build and to run" {
+  expect not outcome_of(p().power(Int.max_value()), [true, true, false]).is_heads
+  expect outcome_of(coins.constant(fraction(1)).power(Int.max_value()), []).is_heads
+}
 
 // A coin that's a product of sources, and their names in order.
 data Product { coin: Coin, names: List<Text> }
