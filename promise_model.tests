@@ -1,7 +1,7 @@
 // Compares generated promises with a model of when they're refused, and of their odds and costs.
 
 import ./coins { Coin }
-import ./helpers { At, Tenths }
+import ./helpers { At, Tenths, p, q }
 import ./recipes { Exponent, Sixths, sixths }
 import ./solve { solve }
 
@@ -22,7 +22,7 @@ pub type Handovers = List<(Handover, Bool)> where it.size <= 4
 fn handed_on(n: Sixths, handovers: Handovers) -> Coin {
   var coin = coins.constant(sixths(n))
   for (handover, is_bare) in handovers {
-    one = if is_bare { coins.constant(sixths(6)) } else { coins.source("p").power(0) }
+    one = if is_bare { coins.constant(sixths(6)) } else { p().power(0) }
     zero = one.complement()
     coin = match handover {
       :times_one => coin.times(one)
@@ -80,11 +80,11 @@ fn Term.known(self) -> Int? {
   }
 }
 
-fn Term.thirtieths(self, p: Tenths, q: Tenths) -> Int {
+fn Term.thirtieths(self, of_p: Tenths, of_q: Tenths) -> Int {
   match self {
-    :first => 3 * p
-    :second => 3 * q
-    :not_first => 30 - 3 * p
+    :first => 3 * of_p
+    :second => 3 * of_q
+    :not_first => 30 - 3 * of_p
     :constant(n, _) | :hidden(n) => 5 * n
   }
 }
@@ -123,7 +123,7 @@ test "any promise is refused for the right reason, or else accepted" (
   promise: Promise,
   twelfths: Twelfths,
 ) {
-  (a, b, margin) = (coins.source("p"), coins.source("q"), 5 * twelfths)
+  (a, b, margin) = (p(), q(), 5 * twelfths)
   if margin <= 0 or margin >= 60 {
     expect promise.coin(a, b, margin) fails :not_a_margin(_)
   } else if promise.terms().any(term => term.0 < 0) {
@@ -153,16 +153,16 @@ fn Promise.expected(self, chances: [Int], m: F64) -> (F64, F64, Bool) {
 // The margins include the widest that's true, unless that's so small that it's slow to measure.
 test "any promise lands, and if it's true or needless, with its chance and within its limit" (
   promise: Promise,
-  p: Tenths,
-  q: Tenths,
+  of_p: Tenths,
+  of_q: Tenths,
 ) {
   set_time_limit(120s)
-  chances = promise.terms().map(term => term.1.thirtieths(p, q))
+  chances = promise.terms().map(term => term.1.thirtieths(of_p, of_q))
   room = promise.room(chances)
   for margin in if room >= 6 { [min(room, 59), 30] } else { [50, 30] } {
     if promise.terms().any(term => term.0 < 0) or not promise.can_be_kept(margin) { continue }
-    coin = promise.coin(coins.source("p"), coins.source("q"), margin)
-    found = solve(coin, At.tenths(p, q), width: 1e-4)
+    coin = promise.coin(p(), q(), margin)
+    found = solve(coin, At.tenths(of_p, of_q), width: 1e-4)
     (chance, max_flips, needs_promise) = promise.expected(chances, F64(margin) / 60.0)
     if room >= margin or not needs_promise {
       expect found.has_chance(chance)
