@@ -1,4 +1,5 @@
-import sim
+// Examples of the calls that need no promise: their exact chances, and when they are refused.
+
 import ./bounds { has_chance }
 import ./helpers { all_over, outcome_of, p, q }
 

@@ -2,7 +2,7 @@
 // users can't import it.
 
 import ./coins {
-  Batch, Budget, Coin, Cost, Fraction, NotRequested, Outcome, Refusal, Request, Run, World,
+  Batch, Budget, Coin, Fraction, NotRequested, Outcome, Refusal, Request, Run, World,
 }
 import ./machine
 import ./plan as plans
