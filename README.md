@@ -1,11 +1,24 @@
 # coins
 
-A Bernoulli factory. If you can flip a coin whose chance `p` you don't know, this package gives you
-a coin whose chance is exactly `exp(-2p)`, `p / (p + q)` or another function of it, without ever
-estimating `p`. You describe the coin, and it asks you for flips and fair bits until it lands. It has
-no randomness of its own, and decides by whole numbers alone.
+This Stet package makes new coins from coins whose odds you don't know. Say that your simulation can
+flip a coin with some unknown chance `p`. The package gives you a coin whose chance is exactly
+`exp(-2p)`, `p / (p + q)` or another function of it, without ever estimating `p`. Such a tool is
+called a Bernoulli factory.
 
-Add it to a Stet project with `stet add PATH_TO_THIS_FOLDER local/coins`. Then:
+A coin that you flip yourself is a *source*. You describe a new coin in terms of your sources, and
+then toss it. It asks you for *draws*, each a flip of a source or a fair bit, until it lands heads or
+tails. It has no randomness of its own, and decides by whole numbers alone.
+
+## A first toss
+Make a project, and add the package to it:
+
+```sh
+stet new forecast tool empty
+cd forecast
+stet add PATH_TO_THIS_FOLDER local/coins
+```
+
+Put this program in src/main.stet:
 
 ```stet
 import local/coins { Budget, Request, fraction }
@@ -41,13 +54,26 @@ fn main() {
 }
 ```
 
-demo/main.stet is a longer program, which compares six coins with their formulas.
+Then `stet run` prints:
+
+```text
+heads: true, after 2 flips
+out of budget, so resuming with more
+heads: false
+```
+
+In this folder, `stet run demo/main.stet` runs a longer program, which compares six coins with their
+formulas.
 
 ## Describing a coin
 Here the coins `a` and `b` have the chances p and q. Coefficients are exact fractions, from
 `fraction(2, 3)`, `fraction(5)`, or `Fraction.of` for integers of any size. Any coin can be part of
 another, and each use of it is an independent toss. There's no need to round a coefficient, since long
 numbers add little to the time that a toss takes.
+
+A coin is *plainly* 0 or 1 if the package has simplified it to that, as it does p times the constant 0.
+Such a coin needs no draw, even as part of another. A ratio is *plainly 0/0* if both of its sides are
+plainly 0. A source is never plainly 0 or 1, whatever its chance really is.
 
 | Call | Chance of heads | Refused if |
 |-|-|-|
@@ -126,11 +152,16 @@ they leave, as the example does. Use the largest margin that you're sure of.
 
 These calls refuse a margin that isn't strictly between 0 and 1, a negative factor or weight, and a
 promise that's known to be false. To judge that, a coin that's directly a constant, or plainly 0 or
-1, has its own chance. So does one that just hands on a constant c: c times 1, 1 times c, the product
-or mixture of c alone, c to the power 1, c - 0 or c / 1. Any plain 0 or 1 will do there, and these can
-be inside each other. So 2 times the constant 3/4 is refused, and so is 2 times its first power.
+1, has its own chance. So does one that just hands on a constant c, as these do:
+- c times 1, 1 times c, c to the power 1, c - 0 and c / 1
+- the product or the mixture of c alone, and the sum of c alone with the weight 1
+- c choosing between 1 on heads and 0 on tails
 
-**Deeper contradictions aren't found,** since other coins are taken to have any chance. p - p is
+Any plain 0 or 1 will do there, and these can be inside each other. So 2 times the constant 3/4 is
+refused, and so is 2 times its first power.
+
+**Deeper contradictions aren't found,** since other coins are taken to have any chance. That includes
+the complement of c's complement, and the polynomial in c with the coefficients 0 and 1. So p - p is
 accepted, and so is 2 times the complement of the constant 1/4, though neither promise can be true.
 
 Some coins that aren't refused don't rely on their promise, and are exact for any chances:
@@ -191,6 +222,14 @@ and dropping that favors the quicker side. The counts of an unfinished batch can
 estimate a chance from one that has none to go.
 
 ## What's proved and what's tested
+It's proved that a coin which is sure to land has exactly the odds that you described, if your
+promises are true. It's also proved that costs are exact, that budgets hold, that a pause changes
+nothing, and that a batch matches single tosses.
+
+It's only tested that coins do land, that calls don't panic, and that every suitable polynomial is
+accepted. So are the limits on tosses, time and memory. It's up to you that your draws are independent
+and your promises true.
+
 ### Proved
 The proofs don't show that a run lands, or that a call never panics, and they take the `big` library's
 claims as given. The claims are on the calls in coins.stet, run.stet and batch.stet, and those about
@@ -205,10 +244,9 @@ several calls are in proved.stet.
   for some chance p.
 - **A coin that's handed on is the same coin,** so every promise judges the two alike. That's proved of
   a product whose other factors are plainly 1, of the power 1, and of subtracting a plain 0.
-- **No certainty is overlooked.** A coin is *plainly* 0 or 1 if it has been simplified to that, as p
-  times the constant 0 is. Any other has a chance strictly between 0 and 1 whenever its sources do.
-  So a ratio that's always 0/0 is refused, however it's nested, unless a false promise hides that, as
-  in p - p against p - p.
+- **No certainty is overlooked.** A coin that isn't plainly 0 or 1 has a chance strictly between 0 and
+  1 whenever its sources do. So a ratio that's always 0/0 is refused, however it's nested, unless a
+  false promise hides that, as in p - p against p - p.
 - **A difference that relies on its promise never has the chance 0,** even if the promise is false.
   That keeps a quotient from coming to 0/0, even at p = q = 0.
 
@@ -258,6 +296,7 @@ Where the proof of the odds stops:
 - The Bernstein coefficients that are found for a polynomial are from 0 to 1.
 
 ### Only tested
+The tests check these things, which no proof covers:
 - **That runs land and calls don't panic,** and that the proofs' formulas are the usual ones. With no
   sampling, the tests pin examples of each call to 24 decimal places, and generated coins of up to
   three steps to a millionth, however slow their ratios are.
@@ -268,7 +307,8 @@ Where the proof of the odds stops:
   doesn't rely on its promise draws no more than is said above.
 - **That `polynomial` accepts every suitable polynomial,** and raises its degree no further than it
   has to, or than `max_degree` allows.
-- Which reason a refusal gives, and that c / 1 and a mixture of c alone count as the constant c.
+- Which reason a refusal gives.
+- That c / 1, a mixture or a sum of c alone, and c choosing between 1 and 0 count as the constant c.
 - That a toss stops early where its call says so, as a product does at its first tails.
 - That a product's factors are tossed in order, and are quick to reach, however it was built.
 - That `total_flips` adds up the sources' flips.
