@@ -143,6 +143,8 @@ pub proof fn a_walk_with_room_is_exact(x: Rational, height: Int, limit: Int, wor
 
   // The toll takes back just what the raised odds add.
   prove toll(limit).times(world.past_toll(x, limit)) == x.power(limit)
+
+  // The climb is one geometric series over another.
   powers_telescope(x, height)
   powers_telescope(x, limit)
   powers_add_up(x, 0, limit)
