@@ -72,8 +72,8 @@ another, and each use of it is an independent toss. There's no need to round a c
 numbers add little to the time that a toss takes.
 
 A coin is *plainly* 0 or 1 if the package has simplified it to that, as it does p times the constant 0.
-Such a coin needs no draw, even as part of another. A ratio is *plainly 0/0* if both of its sides are
-plainly 0. A source is never plainly 0 or 1, whatever its chance really is.
+Such a coin needs no draw, even as part of another. A ratio x / (x + y) is *plainly 0/0* if x and y
+are both plainly 0. A source is never plainly 0 or 1, whatever its chance really is.
 
 | Call | Chance of heads | Refused if |
 |-|-|-|
